@@ -1,5 +1,5 @@
 // The seats, and the reshuffle that follows boarding. Seat 0 is at the front.
-import ./moods { Mood, rule_for }
+import ./moods { Discomfort, Mood, discomfort, rule_for }
 
 // This many tickets fit across a screen of 80 columns.
 pub const max_passengers = 8
@@ -12,7 +12,11 @@ pub data Rider { passenger: Passenger, mood: Mood }
 // One step of a reshuffle. `rider` and `seat` are as they were before it.
 pub data Step { rider: Rider, seat: Size, action: Action }
 
-pub type Action = change(cause: Rider)
+pub type Action = change(cause: Rider) | move(Move)
+
+// `ahead` and `behind` are the neighbors that the mover leaves. `tied_with` is a seat further back
+// that was as near and also better.
+pub data Move { to: Size, ahead: Rider?, behind: Rider?, tied_with: Size? }
 
 pub type Bus {
   pub readonly seats: List<Rider?>,
@@ -49,6 +53,10 @@ pub fn Bus.has_changed(self, passenger: Passenger) -> Bool {
   @steps.any(step => step.rider.passenger == passenger and step.action is :change(_))
 }
 
+pub fn Bus.has_moved(self, passenger: Passenger) -> Bool {
+  @steps.any(step => step.rider.passenger == passenger and step.action is :move(_))
+}
+
 // The neighbor who would change the mood of whoever is in `seat`. The one ahead is named if both
 // would.
 fn Bus.cause_of_change(self, seat: Size) -> Rider? {
@@ -60,11 +68,52 @@ fn Bus.cause_of_change(self, seat: Size) -> Rider? {
   none
 }
 
-// Returns none once the bus has settled.
+// How a passenger in this mood would like the seat `to`, once they had left the seat `from`.
+pub fn Bus.discomfort_at(self, mood: Mood, from: Size, to: Size) -> Discomfort {
+  ahead = if to - 1 == from { none } else { @rider_at(to - 1) }
+  behind = if to + 1 == from { none } else { @rider_at(to + 1) }
+  discomfort(mood, ahead?.mood, behind?.mood)
+}
+
+fn Bus.suits_better(self, mood: Mood, from: Size, to: Int) -> Bool {
+  @is_free(to) and @discomfort_at(mood, from, to) < @discomfort_at(mood, from, from)
+}
+
+fn Bus.nearest_better_seat(self, mood: Mood, from: Size) -> Size? {
+  for distance in 1..=@seats.size {
+    if @suits_better(mood, from, from - distance) { return from - distance }
+    if @suits_better(mood, from, from + distance) { return from + distance }
+  }
+
+  none
+}
+
+// The move that whoever is in `seat` would make.
+fn Bus.move_from(self, seat: Size) -> Move? {
+  rider = try @rider_at(seat)
+  if @has_moved(rider.passenger) { return none }
+  to = try @nearest_better_seat(rider.mood, seat)
+  opposite = seat + (seat - to)
+  Move {
+    to,
+    ahead: @rider_at(seat - 1),
+    behind: @rider_at(seat + 1),
+    tied_with: if @suits_better(rider.mood, seat, opposite) { opposite } else { none },
+  }
+}
+
+// Moods change before anyone moves, and the front goes first. Returns none once the bus has
+// settled.
 pub fn Bus.next_step(self) -> Step? uses nothing {
   for seat, occupant in @seats {
     if occupant is some(rider) and @cause_of_change(seat) is some(cause) {
       return Step { rider, seat, action: :change(cause) }
+    }
+  }
+
+  for seat, occupant in @seats {
+    if occupant is some(rider) and @move_from(seat) is some(move) {
+      return Step { rider, seat, action: :move(move) }
     }
   }
 
@@ -74,7 +123,17 @@ pub fn Bus.next_step(self) -> Step? uses nothing {
 // Takes the next step. Returns false if the bus had already settled.
 pub fn Bus.advance(edit self) -> Bool {
   step = @next_step() else return false
-  @seats[step.seat] = Rider { ..step.rider, mood: rule_for(step.rider.mood).becomes }
+  match step.action {
+    :change(_) => @seats[step.seat] = Rider {
+      ..step.rider,
+      mood: rule_for(step.rider.mood).becomes,
+    }
+    :move(move) => {
+      @seats[step.seat] = none
+      @seats[move.to] = step.rider
+    }
+  }
+
   @steps.push(step)
   true
 }
