@@ -49,6 +49,17 @@ pub fn Bus.board(edit self, rider: Rider, seat: Size) {
   @seats[seat] = rider
 }
 
+// Returns the mood in which the passenger steps off.
+pub fn Bus.let_off(edit self, passenger: Passenger) -> Mood {
+  seat = @seat_of(passenger) else panic("only someone who has boarded is let off")
+  rider = @seats[seat] else panic("seat_of finds a seat that's taken")
+  @seats[seat] = none
+  rider.mood
+}
+
+// At a new stop, everyone may change and move again.
+pub fn Bus.start_stop(edit self) { @steps.clear() }
+
 pub fn Bus.has_changed(self, passenger: Passenger) -> Bool {
   @steps.any(step => step.rider.passenger == passenger and step.action is :change(_))
 }
