@@ -1,0 +1,36 @@
+import ./routes { routes }
+
+// Makes these choices of seat, and rides on until there's another choice or the ride is over.
+fn play(route: Size, seats: [Size]) -> Ride {
+  var ride = Ride.new(routes[route])
+  for seat in seats {
+    expect ride.seat_next(seat)
+    while ride.phase() is :reshuffling | :settled {
+      if ride.phase() is :settled { ride.drive_on() } else { ride.advance() }
+    }
+  }
+
+  ride
+}
+
+test "every route can be won" {
+  route = each(0..routes.size)
+  seats = winning_seats(Ride.new(routes[route])) else panic("route {route + 1} can't be won")
+  ride = play(route, seats)
+  expect ride.phase() is :finished and ride.is_won()
+}
+
+test "only the first route is won just by taking the first free seat" {
+  route = each(1..routes.size)
+  var seats = List<Size>()
+  for _ in routes[route].tickets {
+    seats.push(play(route, seats).bus.seats.find(none) else panic("the bus is full"))
+  }
+
+  expect not play(route, seats).is_won()
+}
+
+test "the solver goes on from the choices that were made" {
+  expect winning_seats(play(1, [0, 2])) == [1]
+  expect winning_seats(play(1, [0, 1])) is none
+}
