@@ -15,7 +15,7 @@ pub const routes: List<Route> = [
   },
   Route {
     title: "Cold Shoulder",
-    tip: "Whoever is nearest the front changes first, so the order matters.",
+    tip: "The front of the bus changes first, so the order matters.",
     seat_count: 4,
     stops: ["Depot", "Ice Rink"],
     tickets: [
