@@ -1,4 +1,5 @@
-// A ride as the player has it, with a cursor for choosing seats. It knows nothing about the screen.
+// A ride as the player has it, with a cursor for choosing seats and a history to go back through.
+// It knows nothing about the screen.
 import ./ride { Ride }
 import ./route { Route }
 
@@ -8,9 +9,13 @@ pub type Game {
   pub readonly cursor: Size = 0,
   // A reply to the last key, or empty.
   pub readonly notice: Text = "",
+  // While this is true, the reshuffle waits for the player to take each step.
+  pub readonly is_paused: Bool = false,
+  // The ride as it was before each seating, step and drive, oldest first.
+  past: List<Ride> = [],
 }
 
-pub fn Game.new(route: Route) -> Game { Game { ride: Ride.new(route) } }
+pub fn Game.new(take route: Route) -> Game { Game { ride: Ride.new(route) } }
 
 // Moves the cursor to the next free seat in this direction, if there is one.
 pub fn Game.move_cursor(edit self, direction: Int) {
@@ -22,28 +27,67 @@ pub fn Game.move_cursor(edit self, direction: Int) {
 }
 
 pub fn Game.choose_seat(edit self, seat: Size) {
+  before = @ride
   if not @ride.seat_next(seat) {
     is_taken = @ride.bus.rider_at(seat) is not none
     @notice = if is_taken { "Seat {seat + 1} is taken." } else { "There's no seat {seat + 1}." }
     return
   }
 
+  @past.push(before)
   @cursor = seat
   @refresh()
 }
 
-pub fn Game.step(edit self) { @ride.advance() }
+pub fn Game.step(edit self) {
+  if @ride.phase() is not :reshuffling { return }
+  @past.push(@ride)
+  @ride.advance()
+}
 
-pub fn Game.skip_reshuffle(edit self) { @ride.settle() }
+pub fn Game.skip_reshuffle(edit self) {
+  while @ride.phase() is :reshuffling { @step() }
+}
+
+pub fn Game.step_and_pause(edit self) {
+  @is_paused = true
+  @step()
+}
+
+// Goes back one step, but no further than the start of this stop's reshuffle.
+pub fn Game.step_back(edit self) {
+  @is_paused = true
+  if @ride.bus.steps.is_empty() { return }
+  @ride = @past.pop() else panic("the ride is saved before each step")
+}
 
 pub fn Game.drive_on(edit self) {
+  @past.push(@ride)
   @ride.drive_on()
   @refresh()
 }
 
-// Clears the notice, and takes the cursor to the nearest free seat.
+// Takes back the last choice of a seat, and all that followed from it.
+pub fn Game.undo(edit self) {
+  index = @past.find_last_where(earlier => earlier.phase() is :seating(_)) else {
+    @notice = "There's nothing to undo."
+    return
+  }
+
+  // The cursor goes to the seat that was chosen.
+  seated = @past.get(index + 1) else @ride
+  @cursor = seated.bus.seat_of(@past[index].boarded) else panic("that passenger had just sat down")
+  @ride = @past[index]
+  @past.truncate(index)
+  @refresh()
+}
+
+pub fn Game.restart(edit self) { self = Game.new(@ride.route) }
+
+// Clears the notice and any pause, and takes the cursor to the nearest free seat.
 fn Game.refresh(edit self) {
   @notice.clear()
+  @is_paused = false
   if @ride.phase() is not :seating(_) { return }
   var free_seats = List<Size>()
   for seat in 0..@ride.bus.seats.size {

@@ -65,7 +65,7 @@ fn ride_screen(edit game: Game) {
   stop_log(game.ride)
   ui.column(() => {
     if game.notice.is_empty() {
-      ui.styled_text(prompt(game.ride), wraps: false)
+      ui.styled_text(prompt(game), wraps: false)
     } else {
       ui.label(" {game.notice}", style: strong)
     }
@@ -89,7 +89,8 @@ fn stop_log(ride: Ride) {
   })
 }
 
-fn prompt(ride: Ride) -> List<Run> {
+fn prompt(game: Game) -> List<Run> {
+  ride = game.ride
   match ride.phase() {
     :seating(rider) => {
       ticket = ride.route.tickets[rider.passenger]
@@ -101,6 +102,9 @@ fn prompt(ride: Ride) -> List<Run> {
         Run { text: ". Which seat?", style: strong },
       ]
     }
+    :reshuffling if game.is_paused => [
+      Run { text: " Paused. Press → for the next step.", style: strong },
+    ]
     :reshuffling => [Run { text: " The bus stirs…", style: strong }]
     :settled => [
       Run { text: " All settled. Next stop: {ride.route.stops[ride.stop + 1]}.", style: strong },
@@ -120,33 +124,56 @@ fn prompt(ride: Ride) -> List<Run> {
 fn is_confirmed() -> Bool { ui.is_pressed(:enter) or ui.is_pressed(:char(' ')) }
 
 fn ride_keys(edit game: Game) {
+  key_bar("{phase_keys(game.ride)}  u:undo  r:restart  q:quit")
   match game.ride.phase() {
-    :seating(_) => {
-      key_bar([("←→ Enter", "or"), ("1-{game.ride.bus.seats.size}", "seat"), ("q", "quit")])
-      if ui.is_pressed(:left) { game.move_cursor(-1) }
-      if ui.is_pressed(:right) { game.move_cursor(1) }
-      if is_confirmed() { game.choose_seat(game.cursor) }
-      for seat, digit in "123456789".char_list() {
-        if ui.is_pressed(:char(digit)) { game.choose_seat(seat) }
+    :seating(_) => seating_keys(edit game)
+    :reshuffling => {
+      if is_confirmed() { game.skip_reshuffle() }
+      if ui.is_pressed(:left) { game.step_back() }
+      if ui.is_pressed(:right) { game.step_and_pause() }
+      if not game.is_paused and ui.after("step {game.ride.bus.steps.size}", step_time) {
+        game.step()
       }
     }
-    :reshuffling => {
-      key_bar([("Enter", "skip"), ("q", "quit")])
-      if is_confirmed() { game.skip_reshuffle() }
-      if ui.after("step {game.ride.bus.steps.size}", step_time) { game.step() }
-    }
     :settled => {
-      key_bar([("Enter", "drive on"), ("q", "quit")])
       if is_confirmed() { game.drive_on() }
+      if ui.is_pressed(:left) { game.step_back() }
     }
-    :finished => key_bar([("q", "quit")])
+    // Enter does nothing here, so that one too many can't wipe out the result.
+    :finished => {}
+  }
+
+  if ui.is_pressed(:char('u')) or ui.is_pressed(:backspace) { game.undo() }
+  if ui.is_pressed(:char('r')) { game.restart() }
+}
+
+fn seating_keys(edit game: Game) {
+  if ui.is_pressed(:left) { game.move_cursor(-1) }
+  if ui.is_pressed(:right) { game.move_cursor(1) }
+  if is_confirmed() { game.choose_seat(game.cursor) }
+  for seat, digit in "123456789".char_list() {
+    if ui.is_pressed(:char(digit)) { game.choose_seat(seat) }
   }
 }
 
-fn key_bar(keys: [(Text, Text)]) {
-  runs = keys.flat_map(((key, action)) => [
-    Run { text: " {key} ", style: Style { color: :cyan } },
-    Run { text: "{action} ", style: muted },
-  ])
+fn phase_keys(ride: Ride) -> Text {
+  match ride.phase() {
+    :seating(_) => "1-{ride.bus.seats.size} or ←→ Enter:seat"
+    :reshuffling => "←→:step  Enter:skip"
+    :settled if ride.bus.steps.is_empty() => "Enter:drive on"
+    :settled => "Enter:drive on  ←:step back"
+    :finished => "↑↓:scroll"
+  }
+}
+
+// Shows entries such as "u:undo", which have two spaces between them.
+fn key_bar(entries: Str) {
+  var runs = List<Run>()
+  for entry in entries.split_text("  ") {
+    (key, some(action)) = entry.cut(':') else panic("each entry has a colon")
+    runs.push(Run { text: " {key} ", style: Style { color: :cyan } })
+    runs.push(Run { text: "{action} ", style: muted })
+  }
+
   ui.styled_text(runs, wraps: false)
 }

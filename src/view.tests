@@ -79,3 +79,32 @@ test "a window that's too small says so" {
   _ = player.press("q")
   expect player.session.has_quit()
 }
+
+test "the arrows pause the reshuffle, and step through it both ways" {
+  var player = on_route(1)
+  start = player.press("123{left}")
+  expect start.contains("Paused") and player.wait(10s) == start
+  first = player.press(right)
+  expect first.contains("by Cy's Cheer") and player.wait(10s) == first
+  expect player.press(right).contains("All settled")
+  expect player.press(left) == first
+  expect player.press("{left}{left}") == start
+}
+
+test "undo takes back one seat at a time, even from a later stop" {
+  var player = on_route(3)
+  start = player.screen()
+  second = player.press("1")
+  third = player.press("2\r\r")
+  expect player.press("1\r\r").contains("steps off")
+  _ = player.press("u")
+  expect player.game.cursor == 0 and player.press(right) == third
+  expect player.press("u") == second and player.press("u") == start
+  expect player.press("u").contains("nothing to undo")
+}
+
+test "r starts the route again" {
+  var player = on_route(3)
+  start = player.screen()
+  expect player.press("42\r\rr") == start
+}
