@@ -2,6 +2,7 @@
 // It knows nothing about the screen.
 import ./ride { Ride }
 import ./route { Route }
+import ./solver
 
 pub type Game {
   pub readonly ride: Ride,
@@ -83,6 +84,29 @@ pub fn Game.undo(edit self) {
 }
 
 pub fn Game.restart(edit self) { self = Game.new(@ride.route) }
+
+// Points to a seat that can still win, or says how far back the last such choice was.
+pub fn Game.hint(edit self) {
+  require @ride.phase() is :seating(_)
+
+  if solver.winning_seats(@ride) is some(seats) {
+    @cursor = seats[0]
+    @notice = "Hint: seat {seats[0] + 1} can lead to a win."
+    return
+  }
+
+  var undos = 0
+  for earlier in reverse @past {
+    if earlier.phase() is not :seating(_) { continue }
+    undos += 1
+    if solver.winning_seats(earlier) is not none {
+      @notice = "Hint: no seat wins from here. Undo {undos.with_noun("seat", "seats")}."
+      return
+    }
+  }
+
+  panic("every route can be won from its start")
+}
 
 // Clears the notice and any pause, and takes the cursor to the nearest free seat.
 fn Game.refresh(edit self) {

@@ -151,6 +151,7 @@ fn seating_keys(edit game: Game) {
   if ui.is_pressed(:left) { game.move_cursor(-1) }
   if ui.is_pressed(:right) { game.move_cursor(1) }
   if is_confirmed() { game.choose_seat(game.cursor) }
+  if ui.is_pressed(:char('h')) { game.hint() }
   for seat, digit in "123456789".char_list() {
     if ui.is_pressed(:char(digit)) { game.choose_seat(seat) }
   }
@@ -158,7 +159,7 @@ fn seating_keys(edit game: Game) {
 
 fn phase_keys(ride: Ride) -> Text {
   match ride.phase() {
-    :seating(_) => "1-{ride.bus.seats.size} or ←→ Enter:seat"
+    :seating(_) => "1-{ride.bus.seats.size} or ←→ Enter:seat  h:hint"
     :reshuffling => "←→:step  Enter:skip"
     :settled if ride.bus.steps.is_empty() => "Enter:drive on"
     :settled => "Enter:drive on  ←:step back"

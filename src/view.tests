@@ -108,3 +108,20 @@ test "r starts the route again" {
   start = player.screen()
   expect player.press("42\r\rr") == start
 }
+
+test "following the hints wins every route" {
+  var player = on_route(each(1..=routes.size))
+  while player.game.ride.phase() is not :finished {
+    _ = player.press(if player.game.ride.phase() is :seating(_) { "h\r" } else { "\r" })
+  }
+
+  expect player.screen().contains("Ding ding!")
+}
+
+test "when a ride is lost, the hint says how far to go back" {
+  var player = on_route(2)
+  expect player.press("12h").contains("no seat wins from here. Undo 1 seat.")
+  expect player.press("uh").contains("seat 3 can lead to a win")
+  player = on_route(10)
+  expect player.press("12h").contains("Undo 2 seats.")
+}
