@@ -12,6 +12,8 @@ pub type Game {
   pub readonly notice: Text = "",
   // While this is true, the reshuffle waits for the player to take each step.
   pub readonly is_paused: Bool = false,
+  // Whether this route has ever been won. Undoing or restarting doesn't take that away.
+  pub readonly was_won: Bool = false,
   // The ride as it was before each seating, step and drive, oldest first.
   past: List<Ride> = [],
 }
@@ -65,6 +67,7 @@ pub fn Game.step_back(edit self) {
 pub fn Game.drive_on(edit self) {
   @past.push(@ride)
   @ride.drive_on()
+  if @ride.is_won() { @was_won = true }
   @refresh()
 }
 
@@ -83,7 +86,9 @@ pub fn Game.undo(edit self) {
   @refresh()
 }
 
-pub fn Game.restart(edit self) { self = Game.new(@ride.route) }
+pub fn Game.restart(edit self) {
+  self = Game { ride: Ride.new(@ride.route), was_won: @was_won }
+}
 
 // Points to a seat that can still win, or says how far back the last such choice was.
 pub fn Game.hint(edit self) {

@@ -6,8 +6,7 @@ import io
 import screen_io { ScreenIo }
 import terminal
 import extra/term_ui as ui
-import ./game { Game }
-import ./routes { routes }
+import ./app { App }
 import ./view
 
 // Moods on the Bus, a seating puzzle.
@@ -17,7 +16,7 @@ data Options is cli.Cli {}
 const time_to_stop = 5s
 
 // Takes over the terminal, runs the view until it ends, and then puts the terminal back.
-fn run_on_screen(edit app: Game) -> ui.Ending {
+fn run_on_screen(edit app: App) -> ui.Ending {
   (ending, received) = terminal.full_screen(time_to_stop, screen => with ScreenIo = screen.io() {
     // Without the mouse, the terminal can still select text.
     ui.run(
@@ -34,7 +33,7 @@ fn run_on_screen(edit app: Game) -> ui.Ending {
 
 fn main() -> u8 {
   _ = cli.read<Options>("moods") catch e { return cli.report(e) }
-  var app = Game.new(routes[0])
+  var app = App.new()
   ending = run_on_screen(edit app) catch e {
     return io.report(1, "moods: can't use the terminal: {e}")
   }

@@ -1,7 +1,9 @@
 // What the screen shows, and what each key does.
 import extra/term_ui as ui
 import extra/tui { Run, Style }
+import ./app { App }
 import ./game { Game }
+import ./moods { Mood }
 import ./ride { Ride }
 import ./scene { bad, good, muted, strong }
 import ./story { name_of }
@@ -14,7 +16,7 @@ const step_time = 1400ms
 
 // This runs again after every key or timer, so change the state only inside a handler, such as
 // `if ui.is_pressed(…)` or `if ui.every(…)`.
-pub fn show(edit game: Game) {
+pub fn show(edit app: App) {
   ui.with_size((columns, rows) => {
     if columns < screen_columns or rows < screen_rows {
       ui.text(
@@ -28,7 +30,7 @@ pub fn show(edit game: Game) {
         ui.column(
           width: :fixed(screen_columns),
           gap: if rows >= 32 { 1 } else { 0 },
-          () => ride_screen(edit game),
+          () => page(edit app),
         )
         ui.spacer()
       })
@@ -36,6 +38,81 @@ pub fn show(edit game: Game) {
   })
 
   if ui.is_pressed(:char('q')) { ui.quit() }
+}
+
+fn page(edit app: App) {
+  if app.shows_rules { return rules_page(edit app) }
+  match app.page {
+    :menu => menu(edit app)
+    :riding => {
+      ride_screen(edit app.games[app.selected])
+      if app.games[app.selected].ride.is_won() and is_confirmed() { app.next_route() }
+      if ui.is_pressed(:char('m')) or ui.is_pressed(:escape) { app.page = :menu }
+    }
+  }
+
+  if ui.is_pressed(:char('?')) { app.shows_rules = true }
+}
+
+fn menu(edit app: App) {
+  ui.column(gap: 1, padding: (0, 1), () => {
+    ui.label("M O O D S   O N   T H E   B U S", style: strong, align: :center)
+    faces = Mood.all.map(mood => Run {
+      text: "  {scene.face(mood)} {mood.title}  ",
+      style: scene.style_of(mood),
+    })
+
+    ui.styled_text(faces, wraps: false, align: :center)
+    ui.label(
+      "Seat each passenger so that they step off in the mood on their ticket.",
+      align: :center,
+    )
+  })
+
+  ui.column(height: :fill, padding: (9, 0), () => {
+    app.selected = ui.list("routes", app.games.size, app.selected, index => {
+      ui.label(route_entry(index, app.games[index]))
+    })
+  })
+
+  ui.label(app.games[app.selected].ride.route.tip, style: muted, align: :center)
+  won = app.games.count(game => game.was_won)
+  if won == app.games.size {
+    ui.label("Every route is won. Conductor of the year!", style: good, align: :center)
+  } else {
+    ui.label("Routes won: {won} of {app.games.size}", align: :center)
+  }
+
+  key_bar("↑↓:choose  Enter:ride  ?:rules  q:quit")
+  if is_confirmed() { app.page = :riding }
+}
+
+fn route_entry(index: Size, game: Game) -> Text {
+  route = game.ride.route
+  status = if game.was_won { "✓ won" } else if game.ride.boarded > 0 { "started" } else { "" }
+  sizes = "{route.tickets.size} passengers, {route.stops.size} stops"
+  " {"{index + 1}".pad_start(2)}  {route.title.pad_end(21)}{sizes}     {status}"
+}
+
+const rules = [
+  "Have every passenger step off in the mood on their ticket. At each stop, some step off, you seat those who are waiting, and then the bus reshuffles:",
+  "1. A passenger beside the mood in the table turns to a new mood. Neighbors are those directly ahead and behind. The front goes first.",
+  "2. When no mood can change, the first uncomfortable passenger (!) who can do better moves to the nearest free seat that suits them better. A tie goes toward the front. One unwelcome neighbor is better than two.",
+  "3. Then it's back to 1, until nothing happens. At each stop, a passenger changes mood at most once, and moves at most once.",
+  "In each window, → is the mood on the ticket. It's bright if their stop is next.",
+]
+
+fn rules_page(edit app: App) {
+  ui.column(height: :fill, gap: 1, padding: (1, 0), () => {
+    ui.label("How to play", style: strong)
+    for paragraph in rules { ui.text(paragraph) }
+  })
+
+  ui.canvas(height: :fixed(scene.table_rows), (edit frame) => scene.draw_table(edit frame, none))
+  key_bar("Enter:back  q:quit")
+  if is_confirmed() or ui.is_pressed(:escape) or ui.is_pressed(:char('?')) {
+    app.shows_rules = false
+  }
 }
 
 fn ride_screen(edit game: Game) {
@@ -124,7 +201,7 @@ fn prompt(game: Game) -> List<Run> {
 fn is_confirmed() -> Bool { ui.is_pressed(:enter) or ui.is_pressed(:char(' ')) }
 
 fn ride_keys(edit game: Game) {
-  key_bar("{phase_keys(game.ride)}  u:undo  r:restart  q:quit")
+  key_bar("{phase_keys(game.ride)}  u:undo  r:restart  m:menu  ?:rules  q:quit")
   match game.ride.phase() {
     :seating(_) => seating_keys(edit game)
     :reshuffling => {
@@ -139,7 +216,7 @@ fn ride_keys(edit game: Game) {
       if is_confirmed() { game.drive_on() }
       if ui.is_pressed(:left) { game.step_back() }
     }
-    // Enter does nothing here, so that one too many can't wipe out the result.
+    // Enter doesn't restart a lost ride, so that one too many can't wipe out the result.
     :finished => {}
   }
 
@@ -163,6 +240,7 @@ fn phase_keys(ride: Ride) -> Text {
     :reshuffling => "←→:step  Enter:skip"
     :settled if ride.bus.steps.is_empty() => "Enter:drive on"
     :settled => "Enter:drive on  ←:step back"
+    :finished if ride.is_won() => "Enter:go on"
     :finished => "↑↓:scroll"
   }
 }

@@ -3,16 +3,23 @@ import ./routes { routes }
 
 const left = "\x1b[D"
 const right = "\x1b[C"
+const down = "\x1b[B"
 const up = "\x1b[A"
 
-type Player { game: Game, session: ui.Session }
+type Player { app: App, session: ui.Session }
+
+fn at_menu() -> Player { Player { app: App.new(), session: ui.Session.new((80, 24)) } }
 
 fn on_route(number: Size) -> Player {
-  Player { game: Game.new(routes[number - 1]), session: ui.Session.new((80, 24)) }
+  var player = at_menu()
+  _ = player.press(down.repeat(number - 1) + "\r")
+  player
 }
 
+fn Player.game(self) -> Game { @app.games[@app.selected] }
+
 fn Player.screen(edit self) -> Text {
-  frame = @session.render((edit provider) => with ui.View = edit provider { show(edit @game) })
+  frame = @session.render((edit provider) => with ui.View = edit provider { show(edit @app) })
   frame.text()
 }
 
@@ -50,11 +57,11 @@ test "a lost ride says how many tickets were met" {
 test "the cursor skips seats that are taken, and stops at the ends" {
   var player = on_route(1)
   _ = player.press("2{left}{left}")
-  expect player.game.cursor == 0
+  expect player.game().cursor == 0
   _ = player.press(right)
-  expect player.game.cursor == 2
+  expect player.game().cursor == 2
   _ = player.press("{right}{right}\r")
-  expect player.game.ride.bus.seat_of(1) == 3
+  expect player.game().ride.bus.seat_of(1) == 3
 }
 
 test "a seat that can't be had is refused, with the reason" {
@@ -67,7 +74,7 @@ test "a seat that can't be had is refused, with the reason" {
 test "a long log follows its end, and can be scrolled back" {
   var player = on_route(5)
   screen = player.press("13\r2\r\r4\r")
-  first = story.lines(player.game.ride)[0].reason
+  first = story.lines(player.game().ride)[0].reason
   expect screen.contains("stays put") and not screen.contains(first)
   expect player.press(up.repeat(9)).contains(first)
 }
@@ -98,7 +105,7 @@ test "undo takes back one seat at a time, even from a later stop" {
   third = player.press("2\r\r")
   expect player.press("1\r\r").contains("steps off")
   _ = player.press("u")
-  expect player.game.cursor == 0 and player.press(right) == third
+  expect player.game().cursor == 0 and player.press(right) == third
   expect player.press("u") == second and player.press("u") == start
   expect player.press("u").contains("nothing to undo")
 }
@@ -111,8 +118,8 @@ test "r starts the route again" {
 
 test "following the hints wins every route" {
   var player = on_route(each(1..=routes.size))
-  while player.game.ride.phase() is not :finished {
-    _ = player.press(if player.game.ride.phase() is :seating(_) { "h\r" } else { "\r" })
+  while player.game().ride.phase() is not :finished {
+    _ = player.press(if player.game().ride.phase() is :seating(_) { "h\r" } else { "\r" })
   }
 
   expect player.screen().contains("Ding ding!")
@@ -124,4 +131,70 @@ test "when a ride is lost, the hint says how far to go back" {
   expect player.press("uh").contains("seat 3 can lead to a win")
   player = on_route(10)
   expect player.press("12h").contains("Undo 2 seats.")
+}
+
+test "a win is ticked in the menu, and leads to the next route" {
+  var player = on_route(1)
+  expect player.press("123\r\r\r").contains("Ice Rink")
+  expect player.press("m").contains("Routes won: 1 of 10")
+  expect player.press("{up}\rrm").contains("✓ won")
+}
+
+test "winning the last route leads back to the menu" {
+  var player = on_route(10)
+  expect player.press("563\r\r75\r\r13\r\r3\r\r").contains("Ding ding!")
+  expect player.press("\r").contains("Routes won: 1 of 10")
+}
+
+test "a ride waits while the menu or the rules are showing" {
+  var player = on_route(1)
+  start = player.press("123")
+  expect player.press("?").contains("How to play")
+  _ = player.wait(10s)
+  expect player.press("\r") == start
+  expect player.press("m").contains("started")
+  _ = player.wait(10s)
+  expect player.press("\r") == start
+}
+
+// Text that doesn't fit ends in an ellipsis.
+fn is_cut_off(screen: Str) -> Bool { screen.replace("stirs…", "").contains("…") }
+
+test "every page fits in 80 by 24" {
+  var player = on_route(each(1..=routes.size))
+  expect not is_cut_off(player.screen())
+  expect not is_cut_off(player.press("m")) and not is_cut_off(player.press("?"))
+}
+
+type RouteNumber = Int where 1 <= it <= 10
+
+test "no keys crash the game or push text off the screen" (route: RouteNumber, choices: List<u8>) {
+  var player = on_route(route)
+  keys = [
+    "\r",
+    "\r",
+    "\r",
+    " ",
+    left,
+    right,
+    up,
+    down,
+    "1",
+    "2",
+    "3",
+    "4",
+    "5",
+    "6",
+    "7",
+    "8",
+    "9",
+    "u",
+    "r",
+    "m",
+    "?",
+  ]
+  for choice in choices {
+    expect not is_cut_off(player.press(keys[choice % keys.size]))
+    if choice % 2 == 0 { expect not is_cut_off(player.wait(step_time)) }
+  }
 }
