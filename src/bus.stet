@@ -1,4 +1,6 @@
 // The seats, and the reshuffle that follows boarding. Seat 0 is at the front.
+part bus_rules
+
 import ./moods { Discomfort, Mood, discomfort, rule_for }
 
 // This many tickets fit across a screen of 80 columns.
@@ -29,6 +31,11 @@ pub type Bus {
       one.passenger != other.passenger
     }
   }
+  // Nobody moves twice at one stop, or changes mood twice.
+  claim every later in 0..@steps.size, earlier in 0..later {
+    @steps[earlier].rider.passenger != @steps[later].rider.passenger
+      or (@steps[earlier].action is :move(_)) != (@steps[later].action is :move(_))
+  }
 
 pub fn Bus.new(seat_count: Size) -> Bus { Bus { seats: List.filled(seat_count, none) } }
 
@@ -39,12 +46,19 @@ pub fn Bus.rider_at(self, seat: Int) -> Rider? {
 
 pub fn Bus.is_free(self, seat: Int) -> Bool { 0 <= seat < @seats.size and @seats[seat] is none }
 
+pub spec fn Bus.carries(self, passenger: Int) -> Bool {
+  any seat in 0..@seats.size { @seats[seat] is some(rider) and rider.passenger == passenger }
+}
+
 pub fn Bus.seat_of(self, passenger: Passenger) -> Size? {
   @seats.find_where(seat => seat is some(rider) and rider.passenger == passenger)
 }
 
 pub fn Bus.board(edit self, rider: Rider, seat: Size) {
   require @is_free(seat), @seat_of(rider.passenger) is none
+
+  claim @seats.size == (old @seats).size and @seats[seat] == rider
+  claim every other in 0..@seats.size { other == seat or @seats[other] == (old @seats)[other] }
 
   @seats[seat] = rider
 }
@@ -91,7 +105,19 @@ fn Bus.suits_better(self, mood: Mood, from: Size, to: Int) -> Bool {
 }
 
 fn Bus.nearest_better_seat(self, mood: Mood, from: Size) -> Size? {
-  for distance in 1..=@seats.size {
+  require from < @seats.size
+
+  claim if result is some(to) {
+    @is_first_choice(mood, from, to)
+  } else {
+    not @has_better_seat(mood, from)
+  }
+
+  for distance in 0..@seats.size {
+    invariant every seat in 0..@seats.size {
+      if (seat - from).abs() < distance { not @is_better(mood, from, seat) }
+    }
+
     if @suits_better(mood, from, from - distance) { return from - distance }
     if @suits_better(mood, from, from + distance) { return from + distance }
   }
@@ -116,6 +142,8 @@ fn Bus.move_from(self, seat: Size) -> Move? {
 // Moods change before anyone moves, and the front goes first. Returns none once the bus has
 // settled.
 pub fn Bus.next_step(self) -> Step? uses nothing {
+  claim if result is some(step) { @is_due(step) } else { @is_settled() }
+
   for seat, occupant in @seats {
     if occupant is some(rider) and @cause_of_change(seat) is some(cause) {
       return Step { rider, seat, action: :change(cause) }
@@ -133,6 +161,27 @@ pub fn Bus.next_step(self) -> Step? uses nothing {
 
 // Takes the next step. Returns false if the bus had already settled.
 pub fn Bus.advance(edit self) -> Bool {
+  claim result == not (old self).is_settled()
+  claim if not result { self == old self }
+
+  // The step that's recorded is the one that the rules call for, and it's all that happens.
+  claim if result {
+    @steps.last() is some(step)
+      and @steps == old @steps + [step]
+      and (old self).is_due(step)
+      and @follows(old self, step)
+  }
+
+  // Nobody vanishes or appears.
+  claim every passenger: Passenger { @carries(passenger) == (old self).carries(passenger) }
+
+  // Someone who is comfortable keeps their seat.
+  claim @seats.size == (old @seats).size and every seat in 0..@seats.size {
+    if (old @seats)[seat] is some(rider) and (old self).unease(rider.mood, seat, seat) == 0 {
+      @seats[seat] is some(now) and now.passenger == rider.passenger
+    }
+  }
+
   step = @next_step() else return false
   match step.action {
     :change(_) => @seats[step.seat] = Rider {
@@ -150,5 +199,15 @@ pub fn Bus.advance(edit self) -> Bool {
 }
 
 pub fn Bus.settle(edit self) {
-  while @advance() {}
+  claim terminates
+  claim @is_settled()
+  claim every passenger: Passenger { @carries(passenger) == (old self).carries(passenger) }
+
+  proof steps_are_few(self)
+  while @advance() {
+    invariant every passenger: Passenger { @carries(passenger) == (old self).carries(passenger) }
+    decreases 2 * max_passengers - @steps.size
+
+    proof steps_are_few(self)
+  }
 }

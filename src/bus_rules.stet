@@ -1,0 +1,101 @@
+// The rules of the reshuffle, stated for the claims in bus.stet. None of this is built. It shares
+// only the table of moods with the code, so that one slip can't change both.
+part of bus
+
+spec fn Bus.mood_in(self, seat: Int) -> Mood? {
+  if 0 <= seat < @seats.size and @seats[seat] is some(rider) { rider.mood } else { none }
+}
+
+// The discomfort of a mood in the seat `to`, with the seat `from` empty.
+spec fn Bus.unease(self, mood: Mood, from: Int, to: Int) -> Int {
+  discomfort(
+    mood,
+    if to - 1 == from { none } else { @mood_in(to - 1) },
+    if to + 1 == from { none } else { @mood_in(to + 1) },
+  )
+}
+
+spec fn Bus.is_better(self, mood: Mood, from: Int, to: Int) -> Bool {
+  0 <= to < @seats.size
+    and @seats[to] is none
+    and @unease(mood, from, to) < @unease(mood, from, from)
+}
+
+spec fn Bus.has_better_seat(self, mood: Mood, from: Int) -> Bool {
+  any to in 0..@seats.size { @is_better(mood, from, to) }
+}
+
+// The nearest better seat, with ties going toward the front.
+spec fn Bus.is_first_choice(self, mood: Mood, from: Int, to: Int) -> Bool {
+  @is_better(mood, from, to) and every other in 0..@seats.size {
+    if @is_better(mood, from, other) {
+      (to - from).abs() < (other - from).abs()
+        or ((to - from).abs() == (other - from).abs() and to <= other)
+    }
+  }
+}
+
+spec fn Bus.can_change(self, seat: Int) -> Bool {
+  0 <= seat < @seats.size
+    and @seats[seat] is some(rider)
+    and (@mood_in(seat - 1) == rule_for(rider.mood).beside
+      or @mood_in(seat + 1) == rule_for(rider.mood).beside)
+    and every step in @steps {
+      step.rider.passenger != rider.passenger or step.action is :move(_)
+    }
+}
+
+spec fn Bus.can_move(self, seat: Int) -> Bool {
+  0 <= seat < @seats.size
+    and @seats[seat] is some(rider)
+    and @has_better_seat(rider.mood, seat)
+    and every step in @steps {
+      step.rider.passenger != rider.passenger or step.action is :change(_)
+    }
+}
+
+spec fn Bus.is_settled(self) -> Bool {
+  every seat in 0..@seats.size { not @can_change(seat) and not @can_move(seat) }
+}
+
+// Whether the rules call for this step next, and it names the right neighbor or seat.
+spec fn Bus.is_due(self, step: Step) -> Bool {
+  seat = step.seat
+  seat < @seats.size and @seats[seat] == step.rider and match step.action {
+    :change(cause) => @can_change(seat)
+      and (every earlier in 0..seat { not @can_change(earlier) })
+      and cause.mood == rule_for(step.rider.mood).beside
+      and ((seat > 0 and @seats[seat - 1] == cause)
+        or (seat + 1 < @seats.size and @seats[seat + 1] == cause))
+    :move(move) => @can_move(seat)
+      and (every other in 0..@seats.size { not @can_change(other) })
+      and (every earlier in 0..seat { not @can_move(earlier) })
+      and @is_first_choice(step.rider.mood, seat, move.to)
+  }
+}
+
+// Whether the seats are those of `before`, with just this step taken.
+spec fn Bus.follows(self, before: Bus, step: Step) -> Bool {
+  @seats.size == before.seats.size and every seat in 0..@seats.size {
+    match step.action {
+      :change(_) if seat == step.seat => @seats[seat] is some(rider)
+        and rider.passenger == step.rider.passenger
+        and rider.mood == rule_for(step.rider.mood).becomes
+      :move(_) if seat == step.seat => @seats[seat] is none
+      :move(move) if seat == move.to => @seats[seat] == step.rider
+      else => @seats[seat] == before.seats[seat]
+    }
+  }
+}
+
+// Each step uses up one passenger's change or their move.
+proof fn steps_are_few(bus: Bus) {
+  claim bus.steps.size <= 2 * max_passengers
+
+  pigeonhole_in_range(
+    bus.steps,
+    step => 2 * step.rider.passenger + (if step.action is :move(_) { 1 } else { 0 }),
+    0,
+    2 * max_passengers,
+  )
+}
