@@ -55,7 +55,7 @@ pub fn Bus.seat_of(self, passenger: Passenger) -> Size? {
 }
 
 pub fn Bus.board(edit self, rider: Rider, seat: Size) {
-  require @is_free(seat), @seat_of(rider.passenger) is none
+  proved require @is_free(seat), not @carries(rider.passenger)
 
   claim @seats.size == (old @seats).size and @seats[seat] == rider
   claim every other in 0..@seats.size { other == seat or @seats[other] == (old @seats)[other] }
@@ -65,6 +65,16 @@ pub fn Bus.board(edit self, rider: Rider, seat: Size) {
 
 // Returns the mood in which the passenger steps off.
 pub fn Bus.let_off(edit self, passenger: Passenger) -> Mood {
+  proved require @carries(passenger)
+
+  claim @seats.size == (old @seats).size and every seat in 0..@seats.size {
+    if (old @seats)[seat] is some(rider) and rider.passenger == passenger {
+      @seats[seat] is none and result == rider.mood
+    } else {
+      @seats[seat] == (old @seats)[seat]
+    }
+  }
+
   seat = @seat_of(passenger) else panic("only someone who has boarded is let off")
   rider = @seats[seat] else panic("seat_of finds a seat that's taken")
   @seats[seat] = none

@@ -16,6 +16,18 @@ pub type Ride {
   pub readonly exits: List<Mood?>,
 }
   claim @stop < @route.stops.size and @exits.size == @route.tickets.size
+  claim @boarded <= @route.tickets.size
+  claim every seat in 0..@bus.seats.size {
+    if @bus.seats[seat] is some(rider) { rider.passenger < @boarded }
+  }
+
+  // Everyone boards at their first stop, is on the bus until their last, and steps off there.
+  claim every passenger in 0..@route.tickets.size {
+    ticket = @route.tickets[passenger]
+    (if passenger < @boarded { ticket.on <= @stop } else { ticket.on >= @stop })
+      and @bus.carries(passenger) == (passenger < @boarded and @stop < ticket.off)
+      and (@exits[passenger] is not none) == (ticket.off <= @stop)
+  }
 
 pub fn Ride.new(take route: Route) -> Ride {
   bus = Bus.new(route.seat_count)
@@ -34,6 +46,9 @@ pub fn Ride.phase(self) -> Phase {
 
 // Seats the next passenger in the line. Returns false if nobody is waiting, or the seat isn't free.
 pub fn Ride.seat_next(edit self, seat: Size) -> Bool uses nothing {
+  claim result == ((old self).phase() is :seating(_) and (old @bus).is_free(seat))
+  claim if not result { self == old self }
+
   :seating(rider) = @phase() else return false
   if not @bus.is_free(seat) { return false }
   @bus.board(rider, seat)
@@ -53,6 +68,23 @@ pub fn Ride.settle(edit self) uses nothing {
 // Goes to the next stop, and lets off those whose stop it is.
 pub fn Ride.drive_on(edit self) uses nothing {
   require @phase() is :settled
+
+  // Those who step off do so in the mood that they were in, and the rest stay as they were.
+  claim @stop == old @stop + 1 and @bus.seats.size == (old @bus).seats.size
+  claim every seat in 0..@bus.seats.size {
+    if (old @bus).seats[seat] is some(rider) {
+      if @route.tickets[rider.passenger].off == @stop {
+        @exits[rider.passenger] == rider.mood
+      } else {
+        @bus.seats[seat] == rider
+      }
+    }
+  }
+
+  // The mood in which someone stepped off earlier is never rewritten.
+  claim @exits.size == (old @exits).size and every passenger in 0..@exits.size {
+    if (old @exits)[passenger] is some(mood) { @exits[passenger] == mood }
+  }
 
   @stop += 1
   @bus.start_stop()
@@ -75,4 +107,9 @@ pub fn Ride.tickets_met(self) -> Size {
   met
 }
 
-pub fn Ride.is_won(self) -> Bool { @tickets_met() == @route.tickets.size }
+pub fn Ride.is_won(self) -> Bool {
+  claim result
+    == every passenger in 0..@exits.size { @exits[passenger] == @route.tickets[passenger].ends }
+
+  @tickets_met() == @route.tickets.size
+}
