@@ -11,6 +11,9 @@ import ./story { name_of }
 const screen_columns = 80
 const screen_rows = 24
 
+// Any taller, and the prompt would be a long way below the bus.
+const max_rows = 36
+
 // Long enough to read one step's reason.
 const step_time = 1400ms
 
@@ -29,6 +32,7 @@ pub fn show(edit app: App) {
         // A tall window has room for a blank line between the sections.
         ui.column(
           width: :fixed(screen_columns),
+          height: :fixed(min(rows, max_rows)),
           gap: if rows >= 32 { 1 } else { 0 },
           () => page(edit app),
         )

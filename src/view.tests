@@ -198,3 +198,9 @@ test "no keys crash the game or push text off the screen" (route: RouteNumber, c
     if choice % 2 == 0 { expect not is_cut_off(player.wait(step_time)) }
   }
 }
+
+test "in a very tall window, the keys stay near the bus" {
+  var player = on_route(1)
+  player.session.resize((120, 70))
+  expect player.screen().lines().find_where(line => line.contains("q quit")) == max_rows - 1
+}

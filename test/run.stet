@@ -1,6 +1,6 @@
 // Types into the built program, PROGRAM, on a terminal of its own, and checks what it draws.
 //
-// Keep this to starting, a key or two and quitting. Test whole screens with a ui.Session.
+// Whole screens are tested in src/view.tests.
 import exec
 import net
 import settings
@@ -34,6 +34,12 @@ fn main() {
   wait_for(terminal, edit screen, "Ada boards")
   terminal.add("123".bytes)
   wait_for(terminal, edit screen, "cheered up by Bo")
+
+  // The largest route. These two seats can't win, so the hint has its longest search.
+  terminal.add("m\x1b[F\r12h".bytes)
+  wait_for(terminal, edit screen, "Undo 2 seats")
+  terminal.add("r563\r\r75\r\r13\r\r3\r\r".bytes)
+  wait_for(terminal, edit screen, "Ding ding!")
   terminal.add("q".bytes)
 
   // Read to the end, since it can't end while the terminal's buffer is full.
