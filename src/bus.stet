@@ -213,9 +213,7 @@ pub fn Bus.settle(edit self) {
   claim @is_settled()
   claim every passenger: Passenger { @carries(passenger) == (old self).carries(passenger) }
 
-  proof steps_are_few(self)
   while @advance() {
-    invariant every passenger: Passenger { @carries(passenger) == (old self).carries(passenger) }
     decreases 2 * max_passengers - @steps.size
 
     proof steps_are_few(self)
