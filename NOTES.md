@@ -16,3 +16,13 @@ SPEC.md is a short brief. These are the answers that the program gives where it'
 5. The same choices always produce the same ride.
 6. I win exactly when everyone has stepped off, at their own stop, in the mood on their ticket.
 7. Every route can be won.
+
+## Other rules that a player would notice
+- Passengers are seated in the order of their tickets, and the reshuffle waits until everyone at the stop is seated. Those who have just boarded may move too.
+- At a stop, passengers step off before anyone boards. There's no reshuffle in between.
+- A seat suits someone better if it has fewer unwelcome neighbors, or for Cheer, if it has any company. It needn't be perfect, and a mover doesn't think about how it would change their mood.
+- Once the bus has settled, anyone who is still uncomfortable gets a line that says why they stay.
+- A missed ticket doesn't end the ride. It's marked, and the bus goes on to the end of the line.
+- Every route is open from the start, and hints and undos cost nothing.
+- A ride waits while the menu or the rules are showing, or the window is too small.
+- Nothing is saved. Wins and unfinished rides last until the program ends.

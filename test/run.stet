@@ -35,7 +35,7 @@ fn main() {
   terminal.add("123".bytes)
   wait_for(terminal, edit screen, "cheered up by Bo")
 
-  // The largest route. These two seats can't win, so the hint has its longest search.
+  // The largest route. These two seats can't win, so the hint has a long search.
   terminal.add("m\x1b[F\r12h".bytes)
   wait_for(terminal, edit screen, "Undo 2 seats")
   terminal.add("r563\r\r75\r\r13\r\r3\r\r".bytes)
