@@ -1,3 +1,4 @@
+import ./route { Route, Ticket }
 import ./routes { routes }
 
 fn drawn(columns: Int, rows: Int, draw: fn(edit Frame)) -> List<Text> {
@@ -51,4 +52,24 @@ test "the table is printed in full" {
     " Temper  Gloom    Gloom        any neighbor",
     " Gloom   Cheer    Cheer        Worry",
   ]
+}
+
+test "the longest reasons fit in 80 columns, beside a scrollbar" {
+  // Ada and Dev have the longest names, and sit on both sides of Eve.
+  outer = each(Mood.all)
+  middle = each(Mood.all)
+  seat_count = each(5, 8)
+  tickets = [outer, :gloom, :gloom, outer, middle].map(starts => Ticket {
+    on: 0,
+    starts,
+    off: 1,
+    ends: :cheer,
+  })
+
+  var ride = Ride.new(Route { title: "", tip: "", seat_count, stops: ["One", "Two"], tickets })
+  for seat in [0, 3, 4, 2, 1] { expect ride.seat_next(seat) }
+  ride.settle()
+  for line in story.lines(ride) {
+    expect (line.reason, tui.row_width(line_runs(line)) <= 78) == (line.reason, true)
+  }
 }

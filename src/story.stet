@@ -67,11 +67,13 @@ fn complaint(mood: Mood, ahead: Rider?, behind: Rider?) -> Text {
     .filter_map(neighbor => neighbor)
     .filter(neighbor => minds(mood, neighbor.mood))
     .map(neighbor => name_of(neighbor.passenger))
-    .join(" and ")
+  named = culprits.join(" and ")
   match rule_for(mood).dislike {
     :being_alone => "lonely"
-    :any_neighbor => "crowded by {culprits}"
-    :neighbor(disliked) => "can't stand {culprits}'s {disliked.title}"
+    :any_neighbor => "crowded by {named}"
+    // With two names, there's no room on the line for the mood.
+    :neighbor(_) if culprits.size == 2 => "can't stand {named}"
+    :neighbor(disliked) => "can't stand {named}'s {disliked.title}"
   }
 }
 

@@ -31,7 +31,7 @@ test "a tie is explained" {
 
 test "a reason names just the neighbors who are to blame" {
   expect told(settled(3, [(:temper, 0), (:worry, 1), (:temper, 2)]))[1]
-    == "Bo stays put: can't stand Ada and Cy's Temper, but no seat is better"
+    == "Bo stays put: can't stand Ada and Cy, but no seat is better"
   expect told(settled(5, [(:gloom, 0), (:gloom, 1), (:worry, 2)]))
     == ["Bo seat 2 → 5: can't stand Cy's Worry; nearest better seat"]
 }
