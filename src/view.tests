@@ -169,6 +169,7 @@ test "every page fits in 80 by 24" {
 type RouteNumber = Int where 1 <= it <= 10
 
 test "no keys crash the game or push text off the screen" (route: RouteNumber, choices: List<u8>) {
+  set_time_limit(120s)
   var player = on_route(route)
   keys = [
     "\r",
