@@ -21,7 +21,7 @@ SPEC.md is a short brief. These are the answers that the program gives where it'
 - Passengers are seated in the order of their tickets, and the reshuffle waits until everyone at the stop is seated. Those who have just boarded may move too.
 - At a stop, passengers step off before anyone boards. There's no reshuffle in between.
 - A seat suits someone better if it has fewer unwelcome neighbors, or for Cheer, if it has any company. It needn't be perfect, and a mover doesn't think about how it would change their mood.
-- Once the bus has settled, anyone who is still uncomfortable gets a line that says why they stay.
+- Once the bus has settled, anyone who is still uncomfortable gets a line that says why they stay. If those lines don't all fit below the last step's reason, that reason stays in sight, and the rest are reached by scrolling.
 - A missed ticket doesn't end the ride. It's marked, and the bus goes on to the end of the line.
 - Every route is open from the start, and hints and undos cost nothing.
 - A ride waits while the menu or the rules are showing, or the window is too small.

@@ -14,6 +14,12 @@ pub fn lines(ride: Ride) -> List<Line> {
   exit_lines(ride) + ride.bus.steps.map(step => step_line(step)) + staying_lines(ride)
 }
 
+// Which of the `lines` tells of the latest step. Returns none before this stop's first step.
+pub fn latest_step_index(ride: Ride) -> Size? {
+  if ride.bus.steps.is_empty() { return none }
+  exit_lines(ride).size + ride.bus.steps.size - 1
+}
+
 fn exit_lines(ride: Ride) -> List<Line> {
   var found = List<Line>()
   for passenger, ticket in ride.route.tickets {

@@ -163,9 +163,17 @@ fn stop_log(ride: Ride) {
       (edit frame) => scene.draw_heading(edit frame, "At {ride.route.stops[ride.stop]}"),
     )
 
-    // The name has the count in it, so that a new line scrolls the log back to its end.
-    ui.scroll_list("log {ride.stop} {lines.size}", lines.size, follows_end: true, index => {
-      ui.styled_text(scene.line_runs(lines[index]), wraps: false)
+    ui.with_size((_, rows) => {
+      // A new line or a new height makes this a new list, which starts at its end.
+      name = "log {ride.stop} {lines.size} {rows}"
+      ui.scroll_list(name, lines.size, follows_end: true, index => {
+        ui.styled_text(scene.line_runs(lines[index]), wraps: false)
+      })
+
+      // The "stays put" lines arrive with the last step, and mustn't push its reason out of sight.
+      if story.latest_step_index(ride) is some(index) and ui.after(name, 0s) {
+        ui.scroll_to(name, index)
+      }
     })
   })
 }

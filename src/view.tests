@@ -79,6 +79,48 @@ test "a long log follows its end, and can be scrolled back" {
   expect player.press(up.repeat(9)).contains(first)
 }
 
+// The ways to get through a reshuffle.
+type Way = waiting | stepping | skipping
+
+fn Player.go_on(edit self, way: Way) -> Text {
+  match way {
+    :waiting => @wait(step_time)
+    :stepping => @press(right)
+    :skipping => @press("\r")
+  }
+}
+
+// On Last Bus Home, Dev's move is then the last step, and five "stays put" lines arrive with it.
+const to_crowded_stop = "123\r\r34\r\r14\r\r3"
+const devs_move = "Dev (>_<) seat 2 → 1      crowded by Hal; nearest better seat"
+
+test "the last step's reason is in sight, however many passengers stay put" {
+  way = each(Way.all)
+  var player = on_route(10)
+  var screen = player.press(to_crowded_stop)
+  while player.game().ride.phase() is :reshuffling { screen = player.go_on(way) }
+  expect screen.contains(devs_move) and screen.count("stays put") == 4
+
+  // The line that didn't fit is a key away, and the log stays where the player puts it.
+  expect player.press(down).count("stays put") == 5
+  expect player.wait(10s).count("stays put") == 5
+}
+
+test "the last step's reason is in sight again after the menu, the rules or a step back" {
+  var player = on_route(10)
+  _ = player.press("{to_crowded_stop}\r{down}")
+  expect player.press(each("m\r", "?\r", "{left}{right}")).contains(devs_move)
+}
+
+test "the last step's reason stays in sight when the window is resized" {
+  var player = on_route(10)
+  _ = player.press("{to_crowded_stop}\r")
+  for rows in [40, 24, 25, 32, 31, 24] {
+    player.session.resize((80, rows))
+    expect (rows, player.screen().contains(devs_move)) == (rows, true)
+  }
+}
+
 test "a window that's too small says so" {
   var player = on_route(1)
   player.session.resize(each((79, 24), (80, 23)))

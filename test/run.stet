@@ -38,6 +38,12 @@ fn main() {
   // The largest route. These two seats can't win, so the hint has a long search.
   terminal.add("m\x1b[F\r12h".bytes)
   wait_for(terminal, edit screen, "Undo 2 seats")
+
+  // The last step's reason has to be in sight, with the "stays put" lines that arrive with it.
+  terminal.add("r123\r\r34\r\r14\r\r3\r".bytes)
+  wait_for(terminal, edit screen, "Next stop: Home")
+  wait_for(terminal, edit screen, "seat 2 → 1      crowded by Hal")
+
   terminal.add("r563\r\r75\r\r13\r\r3\r\r".bytes)
   wait_for(terminal, edit screen, "Ding ding!")
   terminal.add("q".bytes)
