@@ -54,6 +54,10 @@ test "a step names the neighbor who caused it" {
   }
 }
 
+test "if both neighbors would cause a change, the one ahead is named" {
+  expect bus_of("CGC").next_step()?.action == :change(Rider { passenger: 0, mood: :cheer })
+}
+
 test "an empty bus is settled" { expect reshuffle(each("", "...")) == "" }
 
 test "each mood moves away from what it dislikes" {
@@ -71,6 +75,11 @@ test "a tie goes toward the front, and the step says so" {
   expect reshuffle("W..C..W") == "WC....W"
   expect bus_of("W..C..W").next_step()?.action
     == :move(Move { to: 1, ahead: none, behind: none, tied_with: 5 })
+}
+
+test "a free seat that's as near, but no better, isn't a tie" {
+  expect bus_of("W..C...").next_step()?.action
+    == :move(Move { to: 1, ahead: none, behind: none, tied_with: none })
 }
 
 test "a mover isn't their own neighbor" {

@@ -2,6 +2,11 @@
 // only the table of moods with the code, so that one slip can't change both.
 part of bus
 
+// Whether `rider` is who sits in this seat. It's none for an empty seat, and past either end.
+spec fn Bus.has_in(self, seat: Int, rider: Rider?) -> Bool {
+  if 0 <= seat < @seats.size { @seats[seat] == rider } else { rider is none }
+}
+
 spec fn Bus.mood_in(self, seat: Int) -> Mood? {
   if 0 <= seat < @seats.size and @seats[seat] is some(rider) { rider.mood } else { none }
 }
@@ -35,6 +40,11 @@ spec fn Bus.is_first_choice(self, mood: Mood, from: Int, to: Int) -> Bool {
   }
 }
 
+// Whether `other` is a second better seat, just as near as `to`.
+spec fn Bus.is_tie(self, mood: Mood, from: Int, to: Int, other: Int) -> Bool {
+  other != to and (other - from).abs() == (to - from).abs() and @is_better(mood, from, other)
+}
+
 spec fn Bus.can_change(self, seat: Int) -> Bool {
   0 <= seat < @seats.size
     and @seats[seat] is some(rider)
@@ -58,20 +68,33 @@ spec fn Bus.is_settled(self) -> Bool {
   every seat in 0..@seats.size { not @can_change(seat) and not @can_move(seat) }
 }
 
-// Whether the rules call for this step next, and it names the right neighbor or seat.
+// Whether the rules call for this step next, and all that it gives as its reason is true.
 spec fn Bus.is_due(self, step: Step) -> Bool {
   seat = step.seat
   seat < @seats.size and @seats[seat] == step.rider and match step.action {
     :change(cause) => @can_change(seat)
       and (every earlier in 0..seat { not @can_change(earlier) })
       and cause.mood == rule_for(step.rider.mood).beside
-      and ((seat > 0 and @seats[seat - 1] == cause)
-        or (seat + 1 < @seats.size and @seats[seat + 1] == cause))
+      and @has_in(if @mood_in(seat - 1) == cause.mood { seat - 1 } else { seat + 1 }, cause)
     :move(move) => @can_move(seat)
       and (every other in 0..@seats.size { not @can_change(other) })
       and (every earlier in 0..seat { not @can_move(earlier) })
       and @is_first_choice(step.rider.mood, seat, move.to)
+      and @has_in(seat - 1, move.ahead)
+      and @has_in(seat + 1, move.behind)
+      and if move.tied_with is some(other) {
+        other > move.to and @is_tie(step.rider.mood, seat, move.to, other)
+      } else {
+        every other in 0..@seats.size { not @is_tie(step.rider.mood, seat, move.to, other) }
+      }
   }
+}
+
+// The rules never leave a choice of steps.
+pub proof fn one_step_is_due(bus: Bus, one: Step, other: Step) {
+  require bus.is_due(one), bus.is_due(other)
+
+  claim one == other
 }
 
 // Whether the seats are those of `before`, with just this step taken.

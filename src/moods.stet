@@ -21,6 +21,14 @@ pub table rule_for(mood: Mood) -> Rule {
   :gloom  => Rule { beside: :cheer, becomes: :cheer, dislike: :neighbor(:worry) }
 }
 
+// The table's changes of mood, as README.md gives them.
+claim every mood: Mood {
+  (mood, rule_for(mood).beside, rule_for(mood).becomes) is (:cheer, :temper, :worry)
+    | (:worry, :worry, :temper)
+    | (:temper, :gloom, :gloom)
+    | (:gloom, :cheer, :cheer)
+}
+
 // Every change can be seen.
 claim every mood: Mood { rule_for(mood).becomes != mood }
 
@@ -47,6 +55,17 @@ claim every ahead: Mood?, behind: Mood? {
     and (discomfort(:worry, ahead, behind) > 0) == (ahead == :temper or behind == :temper)
     and (discomfort(:temper, ahead, behind) > 0) == (ahead is not none or behind is not none)
     and (discomfort(:gloom, ahead, behind) > 0) == (ahead == :worry or behind == :worry)
+}
+
+// Two unwelcome neighbors are worse than one, and nothing else makes one bad seat worse than
+// another.
+claim every mood: Mood, ahead: Mood?, behind: Mood? {
+  (discomfort(mood, ahead, behind) == 2) == match mood {
+    :cheer => false
+    :worry => ahead == :temper and behind == :temper
+    :temper => ahead is not none and behind is not none
+    :gloom => ahead == :worry and behind == :worry
+  }
 }
 
 test "the moods change in one circle" {
