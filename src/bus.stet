@@ -75,6 +75,10 @@ pub fn Bus.let_off(edit self, passenger: Passenger) -> Mood {
     }
   }
 
+  claim every other: Int {
+    @carries(other) == (other != passenger and (old self).carries(other))
+  }
+
   seat = @seat_of(passenger) else panic("only someone who has boarded is let off")
   rider = @seats[seat] else panic("seat_of finds a seat that's taken")
   @seats[seat] = none
@@ -175,12 +179,7 @@ pub fn Bus.advance(edit self) -> Bool {
   claim if not result { self == old self }
 
   // The step that's recorded is the one that the rules call for, and it's all that happens.
-  claim if result {
-    @steps.last() is some(step)
-      and @steps == old @steps + [step]
-      and (old self).is_due(step)
-      and @follows(old self, step)
-  }
+  claim if result { @is_step_after(old self) }
 
   // Nobody vanishes or appears.
   claim every passenger: Passenger { @carries(passenger) == (old self).carries(passenger) }
@@ -211,6 +210,7 @@ pub fn Bus.advance(edit self) -> Bool {
 pub fn Bus.settle(edit self) {
   claim terminates
   claim @is_settled()
+  claim @seats.size == (old @seats).size and (old @steps).is_prefix_of(@steps)
   claim every passenger: Passenger { @carries(passenger) == (old self).carries(passenger) }
 
   while @advance() {

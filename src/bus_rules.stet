@@ -64,7 +64,7 @@ spec fn Bus.can_move(self, seat: Int) -> Bool {
     }
 }
 
-spec fn Bus.is_settled(self) -> Bool {
+pub spec fn Bus.is_settled(self) -> Bool {
   every seat in 0..@seats.size { not @can_change(seat) and not @can_move(seat) }
 }
 
@@ -109,6 +109,14 @@ spec fn Bus.follows(self, before: Bus, step: Step) -> Bool {
       else => @seats[seat] == before.seats[seat]
     }
   }
+}
+
+// Whether this is `before`, with the step that's due recorded and taken, and nothing else changed.
+pub spec fn Bus.is_step_after(self, before: Bus) -> Bool {
+  @steps.last() is some(step)
+    and @steps == before.steps + [step]
+    and before.is_due(step)
+    and @follows(before, step)
 }
 
 // Each step uses up one passenger's change or their move.

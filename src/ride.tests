@@ -50,6 +50,22 @@ test "passengers step off at their own stop, and leave their seat free" {
   expect ride.bus.is_free(1) and not ride.bus.is_free(0) and not ride.is_won()
 }
 
+test "a passenger who has moved may move again at the next stop" {
+  tickets = [
+    Ticket { on: 0, starts: :temper, off: 2, ends: :temper },
+    Ticket { on: 0, starts: :temper, off: 1, ends: :temper },
+    Ticket { on: 1, starts: :temper, off: 2, ends: :temper },
+  ]
+  var ride = Ride.new(Route { ..new_ride().route, tickets })
+  expect ride.seat_next(2) and ride.seat_next(3)
+  ride.settle()
+  expect ride.bus.seat_of(0) == 1
+  ride.drive_on()
+  expect ride.seat_next(2)
+  ride.settle()
+  expect ride.bus.seat_of(0) == 0
+}
+
 test "a passenger may change again at the next stop, and then misses their ticket" {
   var ride = at_second_stop()
   expect ride.seat_next(1)
