@@ -120,7 +120,7 @@ pub spec fn Bus.is_step_after(self, before: Bus) -> Bool {
 }
 
 // Each step uses up one passenger's change or their move.
-proof fn steps_are_few(bus: Bus) {
+pub proof fn steps_are_few(bus: Bus) {
   claim bus.steps.size <= 2 * max_passengers
 
   pigeonhole_in_range(

@@ -1,5 +1,6 @@
 // A ride as the player has it, with a cursor for choosing seats and a history to go back through.
 // It knows nothing about the screen.
+import ./bus { max_passengers, steps_are_few }
 import ./ride { Ride }
 import ./route { Route }
 import ./solver
@@ -17,12 +18,28 @@ pub type Game {
   // The ride as it was before each seating, step and drive, oldest first.
   past: List<Ride> = [],
 }
+  // Whatever was undone, paused or skipped, the ride has come from the route's start by the rules.
+  claim (@past.first() else @ride).is_at_start()
+  claim every index in 1..@past.size { @past[index].comes_after(@past[index - 1]) }
+  claim if @past.last() is some(before) { @ride.comes_after(before) }
+  claim every earlier in @past { earlier.route == @ride.route }
 
-pub fn Game.new(take route: Route) -> Game { Game { ride: Ride.new(route) } }
+  // A route is ticked as won when every ticket is met, and only then. It stays ticked.
+  claim if @ride.meets_every_ticket() { @was_won }
+  claim every method { @was_won == (old @was_won or @ride.meets_every_ticket()) }
+  claim every method { @ride.route == (old @ride).route }
+
+pub fn Game.new(take route: Route) -> Game {
+  claim result.ride.route == route and result.ride.is_at_start() and not result.was_won
+
+  Game { ride: Ride.new(route) }
+}
 
 // Moves the cursor to the next free seat in this direction, if there is one.
 pub fn Game.move_cursor(edit self, direction: Int) {
   require direction == 1 or direction == -1
+
+  claim @ride == old @ride
 
   var seat = @cursor + direction
   while @ride.bus.rider_at(seat) is not none { seat += direction }
@@ -30,6 +47,12 @@ pub fn Game.move_cursor(edit self, direction: Int) {
 }
 
 pub fn Game.choose_seat(edit self, seat: Size) {
+  claim if (old @ride).is_anyone_waiting() and (old @ride).bus.is_free(seat) {
+    @ride.is_seating_after(old @ride, seat)
+  } else {
+    @ride == old @ride
+  }
+
   before = @ride
   if not @ride.seat_next(seat) {
     is_taken = @ride.bus.rider_at(seat) is not none
@@ -43,28 +66,51 @@ pub fn Game.choose_seat(edit self, seat: Size) {
 }
 
 pub fn Game.step(edit self) {
+  claim if (old @ride).is_step_due() { @ride.is_step_after(old @ride) } else { self == old self }
+
   if @ride.phase() is not :reshuffling { return }
   @past.push(@ride)
   @ride.advance()
 }
 
 pub fn Game.skip_reshuffle(edit self) {
-  while @ride.phase() is :reshuffling { @step() }
+  claim terminates
+  claim not @ride.is_step_due() and @ride.differs_only_in_bus(old @ride)
+  claim (old @ride).bus.steps.is_prefix_of(@ride.bus.steps)
+
+  while @ride.phase() is :reshuffling {
+    decreases 2 * max_passengers - @ride.bus.steps.size
+
+    @step()
+    proof steps_are_few(@ride.bus)
+  }
 }
 
 pub fn Game.step_and_pause(edit self) {
+  claim if (old @ride).is_step_due() { @ride.is_step_after(old @ride) } else { @ride == old @ride }
+
   @is_paused = true
   @step()
 }
 
 // Goes back one step, but no further than the start of this stop's reshuffle.
 pub fn Game.step_back(edit self) {
+  claim if (old @ride).bus.steps.is_empty() {
+    @ride == old @ride
+  } else {
+    (old @ride).is_step_after(@ride)
+  }
+
   @is_paused = true
   if @ride.bus.steps.is_empty() { return }
   @ride = @past.pop() else panic("the ride is saved before each step")
 }
 
 pub fn Game.drive_on(edit self) {
+  require @ride.phase() is :settled
+
+  claim @ride.is_drive_after(old @ride)
+
   @past.push(@ride)
   @ride.drive_on()
   if @ride.is_won() { @was_won = true }
@@ -73,10 +119,21 @@ pub fn Game.drive_on(edit self) {
 
 // Takes back the last choice of a seat, and all that followed from it.
 pub fn Game.undo(edit self) {
+  claim if (old @ride).boarded == 0 {
+    @ride == old @ride
+  } else {
+    (old @past).has(@ride)
+      and @ride.is_anyone_waiting()
+      and @ride.boarded == (old @ride).boarded - 1
+  }
+
   index = @past.find_last_where(earlier => earlier.phase() is :seating(_)) else {
+    proof nobody_boards(@past, 0, @ride)
     @notice = "There's nothing to undo."
     return
   }
+
+  proof nobody_boards(@past, index + 1, @ride)
 
   // The cursor goes to the seat that was chosen.
   seated = @past.get(index + 1) else @ride
@@ -87,12 +144,16 @@ pub fn Game.undo(edit self) {
 }
 
 pub fn Game.restart(edit self) {
+  claim @ride.is_at_start()
+
   self = Game { ride: Ride.new(@ride.route), was_won: @was_won }
 }
 
 // Points to a seat that can still win, or says how far back the last such choice was.
 pub fn Game.hint(edit self) {
   require @ride.phase() is :seating(_)
+
+  claim @ride == old @ride
 
   if solver.winning_seats(@ride) is some(seats) {
     @cursor = seats[0]
@@ -125,4 +186,17 @@ fn Game.refresh(edit self) {
 
   nearest = free_seats.min_by(seat => (seat - @cursor).abs())
   @cursor = nearest else panic("every route has a seat for everyone aboard")
+}
+
+// If nobody was waiting in any ride from `past[from]` on, then nobody has boarded since.
+proof fn nobody_boards(past: [Ride], from: Size, now: Ride) {
+  require from <= past.size
+  require every index in 1..past.size { past[index].comes_after(past[index - 1]) }
+  require if past.last() is some(before) { now.comes_after(before) }
+  require every index in from..past.size { not past[index].is_anyone_waiting() }
+  decreases past.size - from
+
+  claim now.boarded == (past.get(from) else now).boarded
+
+  if from < past.size { nobody_boards(past, from + 1, now) }
 }

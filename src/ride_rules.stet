@@ -70,3 +70,10 @@ pub spec fn Ride.is_drive_after(self, before: Ride) -> Bool {
       @route.tickets[passenger].off == @stop or @exits[passenger] == before.exits[passenger]
     }
 }
+
+// Whether one seating, one step or one drive leads here from `before`.
+pub spec fn Ride.comes_after(self, before: Ride) -> Bool {
+  @is_step_after(before)
+    or @is_drive_after(before)
+    or any seat in 0..@bus.seats.size { @is_seating_after(before, seat) }
+}

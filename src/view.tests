@@ -182,6 +182,14 @@ test "a win is ticked in the menu, and leads to the next route" {
   expect player.press("{up}\rrm").contains("✓ won")
 }
 
+test "a lost ride isn't ticked in the menu, and Enter doesn't leave it" {
+  var player = on_route(2)
+  lost = player.press("123\r\r")
+  expect lost.contains("End of the line") and player.press("\r") == lost
+  menu_screen = player.press("m")
+  expect menu_screen.contains("Routes won: 0 of 10") and not menu_screen.contains("✓ won")
+}
+
 test "winning the last route leads back to the menu" {
   var player = on_route(10)
   expect player.press("563\r\r75\r\r13\r\r3\r\r").contains("Ding ding!")
