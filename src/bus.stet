@@ -209,11 +209,12 @@ pub fn Bus.advance(edit self) -> Bool {
 
 pub fn Bus.settle(edit self) {
   claim terminates
-  claim @is_settled()
+  claim @is_settled() and @is_steps_after(old self)
   claim @seats.size == (old @seats).size and (old @steps).is_prefix_of(@steps)
   claim every passenger: Passenger { @carries(passenger) == (old self).carries(passenger) }
 
   while @advance() {
+    invariant @is_steps_after(old self)
     decreases 2 * max_passengers - @steps.size
 
     proof steps_are_few(self)

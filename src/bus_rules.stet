@@ -119,6 +119,58 @@ pub spec fn Bus.is_step_after(self, before: Bus) -> Bool {
     and @follows(before, step)
 }
 
+// Whether some number of steps, which may be none, lead here from `before`.
+pub spec fn Bus.is_steps_after(self, before: Bus) -> Bool {
+  decreases @steps.size
+
+  claim if result {
+    self == before or (@steps.size > before.steps.size and not before.is_settled())
+  }
+
+  self == before
+    or any previous: Bus { @is_step_after(previous) and previous.is_steps_after(before) }
+}
+
+pub proof fn one_bus_is_next(before: Bus, one: Bus, other: Bus) {
+  require one.is_step_after(before), other.is_step_after(before)
+
+  claim one == other
+
+  one_step_is_due(before, one.steps[one.steps.size - 1], other.steps[other.steps.size - 1])
+}
+
+// Of two buses that come from the same start, the one with more steps has passed through the other.
+pub proof fn steps_never_fork(start: Bus, earlier: Bus, later: Bus) {
+  require earlier.is_steps_after(start), later.is_steps_after(start)
+  require earlier.steps.size <= later.steps.size
+  decreases earlier.steps.size + later.steps.size
+
+  claim later.is_steps_after(earlier)
+
+  if earlier == start { return }
+  if earlier.steps.size < later.steps.size {
+    prove every previous: Bus {
+      if later.is_step_after(previous) and previous.is_steps_after(start) {
+        previous.is_steps_after(earlier)
+      }
+    } by {
+      steps_never_fork(start, earlier, previous)
+    }
+  } else {
+    prove every one: Bus, other: Bus {
+      if earlier.is_step_after(one)
+          and one.is_steps_after(start)
+          and later.is_step_after(other)
+          and other.is_steps_after(start) {
+        earlier == later
+      }
+    } by {
+      steps_never_fork(start, one, other)
+      one_bus_is_next(one, earlier, later)
+    }
+  }
+}
+
 // Each step uses up one passenger's change or their move.
 pub proof fn steps_are_few(bus: Bus) {
   claim bus.steps.size <= 2 * max_passengers

@@ -75,10 +75,15 @@ pub fn Game.step(edit self) {
 
 pub fn Game.skip_reshuffle(edit self) {
   claim terminates
-  claim not @ride.is_step_due() and @ride.differs_only_in_bus(old @ride)
-  claim (old @ride).bus.steps.is_prefix_of(@ride.bus.steps)
+  claim if (old @ride).is_step_due() {
+    @ride.is_reshuffle_after(old @ride)
+  } else {
+    self == old self
+  }
 
   while @ride.phase() is :reshuffling {
+    invariant @ride.differs_only_in_bus(old @ride) and @ride.bus.is_steps_after((old @ride).bus)
+    invariant (old @ride).is_step_due() or self == old self
     decreases 2 * max_passengers - @ride.bus.steps.size
 
     @step()

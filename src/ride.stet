@@ -2,7 +2,7 @@
 // waiting, and the bus reshuffles.
 part ride_rules
 
-import ./bus { Bus, Passenger, Rider }
+import ./bus { Bus, Passenger, Rider, one_bus_is_next, steps_never_fork }
 import ./moods { Mood }
 import ./route { Route }
 
@@ -91,7 +91,7 @@ pub fn Ride.advance(edit self) uses nothing {
 
 pub fn Ride.settle(edit self) uses nothing {
   claim terminates
-  claim not @is_step_due() and @differs_only_in_bus(old self)
+  claim if (old self).is_step_due() { @is_reshuffle_after(old self) } else { self == old self }
 
   if @phase() is :reshuffling { @bus.settle() }
 }

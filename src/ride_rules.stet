@@ -43,6 +43,14 @@ pub spec fn Ride.is_step_after(self, before: Ride) -> Bool {
   before.is_step_due() and @differs_only_in_bus(before) and @bus.is_step_after(before.bus)
 }
 
+// Whether this is `before`, at the end of its reshuffle.
+pub spec fn Ride.is_reshuffle_after(self, before: Ride) -> Bool {
+  before.is_step_due()
+    and @differs_only_in_bus(before)
+    and @bus.is_steps_after(before.bus)
+    and @bus.is_settled()
+}
+
 pub spec fn Ride.differs_only_in_bus(self, other: Ride) -> Bool {
   @route == other.route
     and @stop == other.stop
@@ -76,4 +84,25 @@ pub spec fn Ride.comes_after(self, before: Ride) -> Bool {
   @is_step_after(before)
     or @is_drive_after(before)
     or any seat in 0..@bus.seats.size { @is_seating_after(before, seat) }
+}
+
+// The same choices always produce the same ride: the seat is all that the rules leave open.
+pub proof fn only_the_seat_is_chosen(before: Ride, one: Ride, other: Ride) {
+  claim every seat: Size {
+    if one.is_seating_after(before, seat) and other.is_seating_after(before, seat) { one == other }
+  }
+
+  claim if one.is_step_after(before) and other.is_step_after(before) { one == other } by {
+    one_bus_is_next(before.bus, one.bus, other.bus)
+  }
+
+  claim if one.is_reshuffle_after(before) and other.is_reshuffle_after(before) { one == other } by {
+    if one.bus.steps.size <= other.bus.steps.size {
+      steps_never_fork(before.bus, one.bus, other.bus)
+    } else {
+      steps_never_fork(before.bus, other.bus, one.bus)
+    }
+  }
+
+  claim if one.is_drive_after(before) and other.is_drive_after(before) { one == other }
 }
