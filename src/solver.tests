@@ -1,3 +1,4 @@
+import ./route { Route, Ticket }
 import ./routes { routes }
 
 // Makes these choices of seat, and rides on until there's another choice or the ride is over.
@@ -33,4 +34,15 @@ test "only the first route is won just by taking the first free seat" {
 test "the solver goes on from the choices that were made" {
   expect winning_seats(play(1, [0, 2])) == [1]
   expect winning_seats(play(1, [0, 1])) is none
+}
+
+test "the solver tries every seat of the largest bus" {
+  left_free = each(0..8)
+  tickets = List.filled(8, Ticket { on: 0, starts: :cheer, off: 1, ends: :cheer })
+  var ride = Ride.new(Route { title: "", tip: "", seat_count: 8, stops: ["One", "Two"], tickets })
+  for seat in 0..8 {
+    if seat != left_free { expect ride.seat_next(seat) }
+  }
+
+  expect winning_seats(ride) == [left_free]
 }
