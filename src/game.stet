@@ -3,7 +3,7 @@
 import ./bus { max_passengers, steps_are_few }
 import ./ride { Ride }
 import ./route { Route }
-import ./solver
+import ./solver { can_be_won, is_winning_seat }
 
 pub type Game {
   pub readonly ride: Ride,
@@ -159,24 +159,49 @@ pub fn Game.hint(edit self) {
   require @ride.phase() is :seating(_)
 
   claim @ride == old @ride
+  claim if can_be_won(@ride) {
+    is_winning_seat(@ride, @cursor) and @notice == seat_hint(@cursor)
+  } else {
+    any index in 0..@past.size {
+      @is_last_chance(index) and @notice == undo_hint(@ride.boarded - @past[index].boarded)
+    }
+  }
 
   if solver.winning_seats(@ride) is some(seats) {
     @cursor = seats[0]
-    @notice = "Hint: seat {seats[0] + 1} can lead to a win."
+    @notice = seat_hint(seats[0])
     return
   }
 
   var undos = 0
-  for earlier in reverse @past {
+  for index, earlier in reverse @past {
+    invariant undos == @ride.boarded - (@past.get(index) else @ride).boarded
+    invariant every later in index..@past.size {
+      not (@past[later].is_anyone_waiting() and can_be_won(@past[later]))
+    }
+
     if earlier.phase() is not :seating(_) { continue }
     undos += 1
     if solver.winning_seats(earlier) is not none {
-      @notice = "Hint: no seat wins from here. Undo {undos.with_noun("seat", "seats")}."
+      @notice = undo_hint(undos)
       return
     }
   }
 
   panic("every route can be won from its start")
+}
+
+// Whether `past[index]` is the latest choice of a seat from which the ride could be won.
+spec fn Game.is_last_chance(self, index: Int) -> Bool {
+  0 <= index < @past.size and every later in index..@past.size {
+    (@past[later].is_anyone_waiting() and can_be_won(@past[later])) == (later == index)
+  }
+}
+
+fn seat_hint(seat: Size) -> Text { "Hint: seat {seat + 1} can lead to a win." }
+
+fn undo_hint(undos: Int) -> Text {
+  "Hint: no seat wins from here. Undo {undos.with_noun("seat", "seats")}."
 }
 
 // Clears the notice and any pause, and takes the cursor to the nearest free seat.

@@ -175,6 +175,19 @@ test "when a ride is lost, the hint says how far to go back" {
   expect player.press("12h").contains("Undo 2 seats.")
 }
 
+test "the hint counts every seat back to the mistake, across stops" {
+  // On Match Day, no ride that starts with Ada in seat 1 is won.
+  var player = on_route(8)
+  for seated in 1..=5 {
+    _ = player.press("\r")
+    while player.game().ride.phase() is not :seating(_) { _ = player.press("\r") }
+    expect player.press("h").contains("no seat wins from here. Undo {seated} seat")
+  }
+
+  expect player.press("uuuuh").contains("Undo 1 seat.")
+  expect player.press("uh").contains("can lead to a win")
+}
+
 test "a win is ticked in the menu, and leads to the next route" {
   var player = on_route(1)
   expect player.press("123\r\r\r").contains("Ice Rink")
