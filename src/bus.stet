@@ -20,6 +20,9 @@ pub type Action = change(cause: Rider) | move(Move)
 // that was as near and also better.
 pub data Move { to: Size, ahead: Rider?, behind: Rider?, tied_with: Size? }
 
+// Why someone who is uncomfortable on a settled bus stays where they are.
+pub type Excuse = has_moved | no_better_seat
+
 pub type Bus {
   pub readonly seats: List<Rider?>,
   // What has happened since the bus came to this stop.
@@ -88,11 +91,11 @@ pub fn Bus.let_off(edit self, passenger: Passenger) -> Mood {
 // At a new stop, everyone may change and move again.
 pub fn Bus.start_stop(edit self) { @steps.clear() }
 
-pub fn Bus.has_changed(self, passenger: Passenger) -> Bool {
+fn Bus.has_changed(self, passenger: Passenger) -> Bool {
   @steps.any(step => step.rider.passenger == passenger and step.action is :change(_))
 }
 
-pub fn Bus.has_moved(self, passenger: Passenger) -> Bool {
+fn Bus.has_moved(self, passenger: Passenger) -> Bool {
   @steps.any(step => step.rider.passenger == passenger and step.action is :move(_))
 }
 
@@ -171,6 +174,29 @@ pub fn Bus.next_step(self) -> Step? uses nothing {
   }
 
   none
+}
+
+// Returns none for an empty seat, and for someone who is comfortable.
+pub fn Bus.excuse_for(self, seat: Size) -> Excuse? {
+  proved require seat < @seats.size and @is_settled()
+
+  claim if @seats[seat] is some(rider) and @unease(rider.mood, seat, seat) > 0 {
+    moved = any step in @steps {
+      step.rider.passenger == rider.passenger and step.action is :move(_)
+    }
+
+    if moved {
+      result == :has_moved
+    } else {
+      result == :no_better_seat and not @has_better_seat(rider.mood, seat)
+    }
+  } else {
+    result is none
+  }
+
+  rider = try @seats[seat]
+  if @discomfort_at(rider.mood, seat, seat) == 0 { return none }
+  if @has_moved(rider.passenger) { :has_moved } else { :no_better_seat }
 }
 
 // Takes the next step. Returns false if the bus had already settled.

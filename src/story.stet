@@ -1,5 +1,5 @@
 // What has happened at the current stop, in words, with a reason beside each thing.
-import ./bus { Move, Passenger, Rider, Step, max_passengers }
+import ./bus { Excuse, Move, Passenger, Rider, Step, max_passengers }
 import ./moods { Mood, minds, rule_for }
 import ./ride { Ride }
 
@@ -83,16 +83,21 @@ fn complaint(mood: Mood, ahead: Rider?, behind: Rider?) -> Text {
   }
 }
 
+table excuse_in_words(excuse: Excuse) -> Str {
+  :has_moved      => "has moved once"
+  :no_better_seat => "no seat is better"
+}
+
 // Once the bus has settled, says why anyone who is still uncomfortable hasn't moved.
 fn staying_lines(ride: Ride) -> List<Line> {
   var found = List<Line>()
   if ride.phase() is not :settled { return found }
   for seat, occupant in ride.bus.seats {
     Rider { passenger, mood } = occupant else continue
-    if ride.bus.discomfort_at(mood, seat, seat) == 0 { continue }
+    excuse = ride.bus.excuse_for(seat) else continue
     problem = complaint(mood, ride.bus.rider_at(seat - 1), ride.bus.rider_at(seat + 1))
-    excuse = if ride.bus.has_moved(passenger) { "has moved once" } else { "no seat is better" }
-    found.push(Line { passenger, mood, event: "stays put", reason: "{problem}, but {excuse}" })
+    reason = "{problem}, but {excuse_in_words(excuse)}"
+    found.push(Line { passenger, mood, event: "stays put", reason })
   }
 
   found
