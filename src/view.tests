@@ -1,4 +1,5 @@
 // A Session runs the view with no terminal.
+import random
 import ./routes { routes }
 
 const left = "\x1b[D"
@@ -64,11 +65,25 @@ test "the cursor skips seats that are taken, and stops at the ends" {
   expect player.game().ride.bus.seat_of(1) == 3
 }
 
+test "every seat of every route can be chosen, by its digit or by the cursor" {
+  route = each(1..=routes.size)
+  for seat in 0..routes[route - 1].seat_count {
+    for keys in ["{seat + 1}", "{right.repeat(seat)}\r", "{right.repeat(seat)} "] {
+      var player = on_route(route)
+      _ = player.press(keys)
+      expect (keys, player.game().ride.bus.seat_of(0)) == (keys, some(seat))
+    }
+  }
+}
+
 test "a seat that can't be had is refused, with the reason" {
   var player = on_route(1)
   expect player.press("22").contains("Seat 2 is taken.")
   expect player.press("5").contains("There's no seat 5.")
   expect player.press("1").contains("Cy boards in Cheer")
+  player = on_route(10)
+  expect player.press("88").contains("Seat 8 is taken.")
+  expect player.press("9").contains("There's no seat 9.")
 }
 
 test "a long log follows its end, and can be scrolled back" {
@@ -129,6 +144,16 @@ test "a window that's too small says so" {
   expect player.session.has_quit()
 }
 
+test "a ride waits while the window is too small" {
+  var player = on_route(1)
+  start = player.press("123")
+  player.session.resize((80, 23))
+  _ = player.press("\r")
+  _ = player.wait(10s)
+  player.session.resize((80, 24))
+  expect player.screen() == start
+}
+
 test "the arrows pause the reshuffle, and step through it both ways" {
   var player = on_route(1)
   start = player.press("123{left}")
@@ -150,6 +175,7 @@ test "undo takes back one seat at a time, even from a later stop" {
   expect player.game().cursor == 0 and player.press(right) == third
   expect player.press("u") == second and player.press("u") == start
   expect player.press("u").contains("nothing to undo")
+  expect player.press("1") == second and player.press("\x7f") == start
 }
 
 test "r starts the route again" {
@@ -209,6 +235,21 @@ test "winning the last route leads back to the menu" {
   expect player.press("\r").contains("Routes won: 1 of 10")
 }
 
+test "the menu counts the wins, up to every route" {
+  var player = on_route(1)
+  for won in 0..routes.size {
+    expect player.press("m").contains("Routes won: {won} of 10")
+    _ = player.press("\r")
+    while player.game().ride.phase() is not :finished {
+      _ = player.press(if player.game().ride.phase() is :seating(_) { "h\r" } else { "\r" })
+    }
+
+    _ = player.press("\r")
+  }
+
+  expect player.screen().contains("Every route is won.") and player.screen().count("✓ won") == 10
+}
+
 test "a ride waits while the menu or the rules are showing" {
   var player = on_route(1)
   start = player.press("123")
@@ -218,6 +259,14 @@ test "a ride waits while the menu or the rules are showing" {
   expect player.press("m").contains("started")
   _ = player.wait(10s)
   expect player.press("\r") == start
+}
+
+test "each route keeps its own unfinished ride" {
+  var player = on_route(2)
+  started = player.press("3")
+  expect player.press("\x1b").contains("Routes won")
+  expect player.press("{down}\r").contains("Ada boards")
+  expect player.press("1m{up}\r") == started
 }
 
 // Text that doesn't fit ends in an ellipsis.
@@ -267,4 +316,108 @@ test "in a very tall window, the keys stay near the bus" {
   var player = on_route(1)
   player.session.resize((120, 70))
   expect player.screen().lines().find_where(line => line.contains("q quit")) == max_rows - 1
+}
+
+// The text in each seat's window, on this row of the bus.
+fn windows(screen: Str, row: Size, seat_count: Size) -> List<Text> {
+  bus_lines = screen.lines()
+  top = bus_lines.find_where(line => line.contains("╭─────┬")) else panic("there's no bus")
+  first = (80 - 10 - 8 * seat_count) / 2 + 10
+  cells = bus_lines[top + row].char_list()
+  List.filled_by(seat_count, seat => {
+    text = cells[first + 8 * seat..][..7].map(cell => "{cell}").join("")
+    "{text.replace("─", "").trim()}"
+  })
+}
+
+fn expect_bus_is_shown(screen: Str, ride: Ride) {
+  seats = ride.bus.seats
+  names = windows(screen, 0, seats.size)
+  moods = windows(screen, 2, seats.size)
+  wishes = windows(screen, 3, seats.size)
+  for seat, occupant in seats {
+    shown = "{names[seat]} {moods[seat]} {wishes[seat]}"
+    if occupant is some(rider) {
+      wish = ride.route.tickets[rider.passenger].ends
+      expect shown == "{name_of(rider.passenger)} {rider.mood.title} →{wish.title}"
+    } else {
+      expect shown.is_blank()
+    }
+  }
+}
+
+fn expect_last_step_is_shown(screen: Str, ride: Ride) {
+  told = story.lines(ride).last_where(line => line.event.contains("→")) else panic("it isn't told")
+  expect screen.lines().any(row => {
+    row.starts_with(" {name_of(told.passenger)} ")
+      and row.contains(told.event)
+      and row.contains(told.reason)
+  })
+}
+
+// Each ticket is marked if its passenger has stepped off, by whether they did so in its mood.
+fn expect_tickets_are_marked(screen: Str, ride: Ride) {
+  row = screen.lines().first_where(line => line.starts_with("Tickets")) else panic("no tickets")
+  for passenger, ticket in ride.route.tickets {
+    name = name_of(passenger)
+    has_left = ticket.off <= ride.stop
+    is_met = ride.exits[passenger] == ticket.ends
+    expect row.contains("{name} ✓") == (has_left and is_met)
+    expect row.contains("{name} ✗") == (has_left and not is_met)
+  }
+}
+
+// Plays to the end of the line, taking seats at random, and reads the screen at every step.
+fn watch_ride(route: RouteNumber, rows: Int, seed: u64) {
+  var player = on_route(route), rng = random.new(seed)
+  player.session.resize((80, rows))
+  var screen = player.screen()
+  loop {
+    ride = player.game().ride
+    expect not is_cut_off(screen)
+    expect_tickets_are_marked(screen, ride)
+    if ride.phase() is not :seating(_) { expect_bus_is_shown(screen, ride) }
+    if not ride.bus.steps.is_empty() { expect_last_step_is_shown(screen, ride) }
+
+    match ride.phase() {
+      :seating(_) => {
+        ticket = ride.route.tickets[ride.boarded]
+        wish = "to step off at {ride.route.stops[ticket.off]} in {ticket.ends.title}"
+        expect screen.contains("{name_of(ride.boarded)} boards in {ticket.starts.title}, {wish}")
+        free_seats = List.filled_by(ride.bus.seats.size, i => i).filter(i => ride.bus.is_free(i))
+        seat = rng.choice(free_seats) else panic("the bus is full")
+        screen = player.press("{seat + 1}")
+        expect player.game().ride.bus.seat_of(ride.boarded) == seat
+      }
+      :reshuffling => {
+        screen = player.go_on(
+          if player.game().is_paused or rng.below(4) == 0 { :stepping } else { :waiting }
+        )
+        expect player.game().ride.bus.steps.size == ride.bus.steps.size + 1
+      }
+      :settled => screen = player.press("\r")
+      :finished => break
+    }
+  }
+
+  is_won = not screen.contains("✗")
+  expect screen.contains("Ding ding!") == is_won
+  expect player.press("m").contains("✓ won") == is_won
+}
+
+test "on every route, the screen shows the bus as it is, and each step's reason as it's taken" {
+  set_time_limit(120s)
+  route = each(1..=routes.size)
+  for seed in 0..10 { watch_ride(route, 24, u64(seed)) }
+}
+
+type WindowRows = Int where 24 <= it <= 40
+
+test "the screen does so for any seats, in a window of any height" (
+  route: RouteNumber,
+  rows: WindowRows,
+  seed: u64,
+) {
+  set_time_limit(120s)
+  watch_ride(route, rows, seed)
 }
