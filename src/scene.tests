@@ -1,3 +1,4 @@
+import extra/term_ui as ui
 import ./route { Route, Ticket }
 import ./routes { routes }
 
@@ -32,6 +33,45 @@ test "whoever is next in line is shown at the cursor, and someone uncomfortable 
   lines = drawn(42, bus_rows, (edit frame) => draw_bus(edit frame, ride, 2))
   expect lines[1] == "  / (._.)│ (^o^)!│       │ (>_<) │       │"
   expect lines[5] == "╌╌╌╌╌╌╌╌╌╌╌╌╌╌╌╌╌╌╌╌╌╌╌╌╌╌╌╌ ▲ ╌╌╌╌╌╌╌╌╌╌╌"
+}
+
+// Seats passengers in these moods on a bus of four seats, and takes the first step.
+fn after_first_step(riders: [(Mood, Size)]) -> Ride {
+  tickets = riders.map(((mood, _)) => Ticket { on: 0, starts: mood, off: 1, ends: mood })
+  var ride = Ride.new(Route { title: "", tip: "", seat_count: 4, stops: ["One", "Two"], tickets })
+  for (_, seat) in riders { expect ride.seat_next(seat) }
+  ride.advance()
+  ride
+}
+
+fn bus_row(ride: Ride, row: Size) -> Text {
+  drawn(42, bus_rows, (edit frame) => draw_bus(edit frame, ride, 0))[row]
+}
+
+test "the road has sparks under a change, and an arrow that points to a mover's new seat" {
+  expect bus_row(after_first_step([(:gloom, 1), (:cheer, 2)]), 5)
+    == "╌╌╌╌╌╌╌╌╌╌╌╌╌╌╌╌╌╌ ✶ ✶ ✶ ╌╌╌╌╌╌╌╌╌╌╌╌╌╌╌╌╌"
+  expect bus_row(after_first_step([(:worry, 0), (:cheer, 3)]), 5)
+    == "╌╌╌╌╌╌╌╌╌╌╌╌╌╌╌╌╌╌╌╌ ▲━━━━━━━━━━━━━━━┛ ╌╌╌"
+}
+
+test "everyone uncomfortable is marked, with one unwelcome neighbor or two, and nobody else is" {
+  ride = after_first_step([(:temper, 0), (:temper, 1), (:worry, 2), (:gloom, 3)])
+  expect bus_row(ride, 1) == "  / (._.)│ (>_<)!│ (>_<)!│ (o_O)!│ (T_T)!│"
+  expect bus_row(after_first_step([(:cheer, 0), (:worry, 1), (:gloom, 3)]), 1)
+    == "  / (._.)│ (^o^) │ (o_O) │       │ (T_T) │"
+}
+
+fn highlighted_in_table(ride: Ride) -> Text {
+  var frame = Frame.new((80, table_rows))
+  draw_table(edit frame, ride.bus.steps.last())
+  ui.highlighted_text(frame)
+}
+
+test "the table highlights the rule behind the latest step" {
+  expect highlighted_in_table(after_first_step([(:cheer, 0), (:temper, 1)])) == "CheerTemperWorry"
+  expect highlighted_in_table(after_first_step([(:gloom, 0), (:worry, 1)])) == "GloomWorry"
+  expect highlighted_in_table(after_first_step([(:gloom, 0)])) == ""
 }
 
 test "the tickets say where and how each passenger gets on and off" {
