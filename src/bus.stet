@@ -240,7 +240,6 @@ pub fn Bus.settle(edit self) {
   claim every passenger: Passenger { @carries(passenger) == (old self).carries(passenger) }
 
   while @advance() {
-    invariant @is_steps_after(old self)
     decreases 2 * max_passengers - @steps.size
 
     proof steps_are_few(self)

@@ -136,6 +136,7 @@ pub proof fn one_bus_is_next(before: Bus, one: Bus, other: Bus) {
 
   claim one == other
 
+  // Both took the same step, and it decides every seat.
   one_step_is_due(before, one.steps[one.steps.size - 1], other.steps[other.steps.size - 1])
 }
 

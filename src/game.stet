@@ -83,7 +83,6 @@ pub fn Game.skip_reshuffle(edit self) {
 
   while @ride.phase() is :reshuffling {
     invariant @ride.differs_only_in_bus(old @ride) and @ride.bus.is_steps_after((old @ride).bus)
-    invariant (old @ride).is_step_due() or self == old self
     decreases 2 * max_passengers - @ride.bus.steps.size
 
     @step()

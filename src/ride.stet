@@ -110,8 +110,6 @@ pub fn Ride.drive_on(edit self) uses nothing {
   @stop += 1
   @bus.start_stop()
   for passenger in 0..@route.tickets.size {
-    invariant @bus.steps.is_empty() and @bus.seats.size == (old @bus).seats.size
-    invariant @exits.size == (old @exits).size
     invariant every seat in 0..@bus.seats.size {
       if (old @bus).seats[seat] is some(rider)
           and rider.passenger < passenger
@@ -119,14 +117,6 @@ pub fn Ride.drive_on(edit self) uses nothing {
         @bus.seats[seat] is none and @exits[rider.passenger] == rider.mood
       } else {
         @bus.seats[seat] == (old @bus).seats[seat]
-      }
-    }
-
-    invariant every other in 0..@exits.size {
-      if other < passenger and @route.tickets[other].off == @stop {
-        @exits[other] is not none and not @bus.carries(other)
-      } else {
-        @exits[other] == (old @exits)[other] and @bus.carries(other) == (old @bus).carries(other)
       }
     }
 

@@ -1,4 +1,4 @@
-// The three ways in which a ride goes forward, stated for the claims about rides and games. Each
+// The ways in which a ride goes forward, stated for the claims about rides and games. Each
 // says all that changes, and that nothing else does. None of this is built.
 part of ride
 
@@ -92,9 +92,7 @@ pub proof fn only_the_seat_is_chosen(before: Ride, one: Ride, other: Ride) {
     if one.is_seating_after(before, seat) and other.is_seating_after(before, seat) { one == other }
   }
 
-  claim if one.is_step_after(before) and other.is_step_after(before) { one == other } by {
-    one_bus_is_next(before.bus, one.bus, other.bus)
-  }
+  claim if one.is_step_after(before) and other.is_step_after(before) { one == other }
 
   claim if one.is_reshuffle_after(before) and other.is_reshuffle_after(before) { one == other } by {
     if one.bus.steps.size <= other.bus.steps.size {

@@ -87,6 +87,7 @@ proof fn seat_decides(before: Ride, seat: Size, after: Ride) {
 
   claim is_winning_seat(before, seat) == can_be_won(after)
 
+  // Taking this seat can lead to no other ride.
   prove every other: Ride {
     if other.is_seating_after(before, seat) { other == after }
   } by {
