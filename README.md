@@ -40,18 +40,35 @@ Moods change first, and then people move, with the front going first. A mover ta
 | m or Esc, ?, q | Menu, rules, quit |
 
 ## What's proved
-- A seat holds one passenger and nobody is in two. Everyone is on the bus from the stop where they're seated until the stop on their ticket, and steps off there in the mood that they were in.
-- Nobody moves twice or changes mood twice at one stop, and every reshuffle ends.
-- Each step of a reshuffle is the one that the rules above call for, including the nearest seat and the tie, and nothing else changes. It ends only when no step is left. Someone who is comfortable never moves.
-- A passenger is uncomfortable exactly when the table's last column says so.
-- A ride counts as won exactly when everyone has stepped off in the mood on their ticket.
+These hold for any route and any choices.
 
-The compiler also checks that a ride can't read a clock, a random number or anything else outside it, so the same choices give the same ride.
+**The bus**
+- A seat holds one passenger and nobody is in two. Everyone is on the bus from the stop where they're seated until the stop on their ticket, and steps off there in the mood that they were in.
+- Whoever is next in line gets the seat that you chose, in the mood on their ticket. A seat is refused only if it's taken or isn't there.
+- Nobody moves twice or changes mood twice at one stop, and everyone may again at the next.
+- Moods change, and passengers are uncomfortable, exactly as the table above says. Two unwelcome neighbors are worse than one.
+- Each step of a reshuffle is the one that the rules above call for, including the nearest seat and the tie, and nothing else changes. Someone who is comfortable never moves.
+- Every reshuffle ends, whether it's watched or skipped, and only when no step is left.
+
+**The reasons**
+- A step records the neighbor who caused a change, or the neighbors that a mover left, and records a tie exactly when there was one.
+- The excuse for staying put is "has moved" exactly when that passenger has moved at this stop. Otherwise no free seat is better.
+
+**The game**
+- Whatever you undo, pause or skip, the ride has come from the route's start by the rules. The seats that you choose are all that the rules leave open, so the same choices give the same ride. The compiler also checks that a ride can't read a clock, a random number or anything else outside it.
+- Undo takes back just the last seat, and stepping back takes back just the last step.
+- A ride counts as won exactly when everyone has stepped off in the mood on their ticket. A route counts as won from then on, and not before.
+- If the ride can still be won, a hint points to a seat that can win. If it can't, the hint gives the fewest seats to undo before it can.
+
+## Where the proofs stop
+They stop at the game's state, in src/game.stet. Nothing is proved about the words that src/story.stet makes of a reason, what's drawn, or which key does what.
+
+They say what a call has done if it returns, and not that it can't panic. These are checked as the game runs: indexes and arithmetic that the compiler couldn't prove safe, that there's a free seat for whoever is waiting, and that a hint finds some point from which the route can be won.
 
 ## What's only tested
-- The table's other columns, and that two unwelcome neighbors are worse than one. Every bus of up to six seats, and generated ones of eight, are compared with a plain version of the rules.
-- That every route can be won, and that following the hints wins it.
-- That undoing, pausing and skipping don't change a ride.
-- The screen, the keys and the wording of the reasons.
+- That each of the ten routes can be won, and that following the hints wins it.
+- The wording of the reasons, and which neighbors they blame. On every bus of five seats, and generated ones of eight, each line is compared with what an onlooker who sees only the seats would say.
+- That each step's reason is on the screen when the step is taken, and that the bus, the tickets and the menu show the game as it is. Random rides on every route are read at every step, in windows of 24 to 40 rows. If you skip a reshuffle, the last step's reason is in sight, and earlier ones may need scrolling.
+- The keys, including every seat of every route, and the cursor, the timer and the rest of the screen.
 
-Indexes and arithmetic that the compiler couldn't prove safe are checked as the game runs.
+As a check on the claims themselves, every bus of up to six seats, and generated ones of eight, are also compared with a plain version of the rules.
