@@ -131,7 +131,7 @@ pub spec fn Bus.is_steps_after(self, before: Bus) -> Bool {
     or any previous: Bus { @is_step_after(previous) and previous.is_steps_after(before) }
 }
 
-pub proof fn one_bus_is_next(before: Bus, one: Bus, other: Bus) {
+proof fn one_bus_is_next(before: Bus, one: Bus, other: Bus) {
   require one.is_step_after(before), other.is_step_after(before)
 
   claim one == other

@@ -2,7 +2,7 @@
 // waiting, and the bus reshuffles.
 part ride_rules
 
-import ./bus { Bus, Passenger, Rider, one_bus_is_next, steps_never_fork }
+import ./bus { Bus, Passenger, Rider, steps_never_fork }
 import ./moods { Mood }
 import ./route { Route }
 
