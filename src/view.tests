@@ -86,6 +86,13 @@ test "a seat that can't be had is refused, with the reason" {
   expect player.press("9").contains("There's no seat 9.")
 }
 
+test "the prompt comes back when the cursor moves on from a refusal" {
+  var player = on_route(1)
+  expect player.press("22").contains("Seat 2 is taken.")
+  screen = player.press(right)
+  expect screen.contains("Bo boards in Gloom") and not screen.contains("is taken")
+}
+
 test "a long log follows its end, and can be scrolled back" {
   var player = on_route(5)
   screen = player.press("13\r2\r\r4\r")
