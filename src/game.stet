@@ -5,12 +5,16 @@ import ./ride { Ride }
 import ./route { Route }
 import ./solver { can_be_won, is_winning_seat }
 
+// A reply to the player, which takes the place of the prompt.
+pub type Notice = seat_taken(Size) | no_such_seat(Size) | nothing_to_undo | hint(Hint)
+
+pub type Hint = take_seat(Size) | undo_seats(Int)
+
 pub type Game {
   pub readonly ride: Ride,
   // While someone is waiting, this is a free seat.
   pub readonly cursor: Size = 0,
-  // A reply to the last key, or empty.
-  pub readonly notice: Text = "",
+  pub readonly notice: Notice? = none,
   // While this is true, the reshuffle waits for the player to take each step.
   pub readonly is_paused: Bool = false,
   // Whether this route has ever been won. Undoing or restarting doesn't take that away.
@@ -28,6 +32,14 @@ pub type Game {
   claim if @ride.meets_every_ticket() { @was_won }
   claim every method { @was_won == (old @was_won or @ride.meets_every_ticket()) }
   claim every method { @ride.route == (old @ride).route }
+
+  // A notice is true for as long as it shows, and goes once the cursor or the ride moves on.
+  claim if @notice is some(notice) { is_true(notice, @ride, @cursor, @past) }
+  claim every method {
+    if @notice is not none and @notice == old @notice {
+      @cursor == old @cursor and @ride == old @ride
+    }
+  }
 
 pub fn Game.new(take route: Route) -> Game {
   claim result.ride.route == route and result.ride.is_at_start() and not result.was_won
@@ -53,13 +65,15 @@ pub fn Game.choose_seat(edit self, seat: Size) {
     @ride == old @ride
   }
 
+  if @ride.phase() is not :seating(_) { return }
   before = @ride
   if not @ride.seat_next(seat) {
     is_taken = @ride.bus.rider_at(seat) is not none
-    @notice = if is_taken { "Seat {seat + 1} is taken." } else { "There's no seat {seat + 1}." }
+    @notice = if is_taken { :seat_taken(seat) } else { :no_such_seat(seat) }
     return
   }
 
+  @notice = none
   @past.push(before)
   @cursor = seat
   @refresh()
@@ -115,6 +129,7 @@ pub fn Game.drive_on(edit self) {
 
   claim @ride.is_drive_after(old @ride)
 
+  @notice = none
   @past.push(@ride)
   @ride.drive_on()
   if @ride.is_won() { @was_won = true }
@@ -133,7 +148,7 @@ pub fn Game.undo(edit self) {
 
   index = @past.find_last_where(earlier => earlier.phase() is :seating(_)) else {
     proof nobody_boards(@past, 0, @ride)
-    @notice = "There's nothing to undo."
+    @notice = :nothing_to_undo
     return
   }
 
@@ -142,6 +157,7 @@ pub fn Game.undo(edit self) {
   // The cursor goes to the seat that was chosen.
   seated = @past.get(index + 1) else @ride
   @cursor = seated.bus.seat_of(@past[index].boarded) else panic("that passenger had just sat down")
+  @notice = none
   @ride = @past[index]
   @past.truncate(index)
   @refresh()
@@ -158,17 +174,11 @@ pub fn Game.hint(edit self) {
   require @ride.phase() is :seating(_)
 
   claim @ride == old @ride
-  claim if can_be_won(@ride) {
-    is_winning_seat(@ride, @cursor) and @notice == seat_hint(@cursor)
-  } else {
-    any index in 0..@past.size {
-      @is_last_chance(index) and @notice == undo_hint(@ride.boarded - @past[index].boarded)
-    }
-  }
+  claim @notice is some(:hint(_))
 
   if solver.winning_seats(@ride) is some(seats) {
     @cursor = seats[0]
-    @notice = seat_hint(seats[0])
+    @notice = :hint(:take_seat(seats[0]))
     return
   }
 
@@ -182,7 +192,7 @@ pub fn Game.hint(edit self) {
     if earlier.phase() is not :seating(_) { continue }
     undos += 1
     if solver.winning_seats(earlier) is not none {
-      @notice = undo_hint(undos)
+      @notice = :hint(:undo_seats(undos))
       return
     }
   }
@@ -190,22 +200,32 @@ pub fn Game.hint(edit self) {
   panic("every route can be won from its start")
 }
 
-// Whether `past[index]` is the latest choice of a seat from which the ride could be won.
-spec fn Game.is_last_chance(self, index: Int) -> Bool {
-  0 <= index < @past.size and every later in index..@past.size {
-    (@past[later].is_anyone_waiting() and can_be_won(@past[later])) == (later == index)
+spec fn is_true(notice: Notice, ride: Ride, cursor: Size, past: [Ride]) -> Bool {
+  seats = ride.bus.seats
+  match notice {
+    :seat_taken(seat) => ride.is_anyone_waiting() and seat < seats.size and seats[seat] is not none
+    :no_such_seat(seat) => ride.is_anyone_waiting() and seat >= seats.size
+    :nothing_to_undo => ride.boarded == 0
+    :hint(:take_seat(seat)) => seat == cursor and is_winning_seat(ride, seat)
+    :hint(:undo_seats(count)) => ride.is_anyone_waiting()
+      and not can_be_won(ride)
+      and any index in 0..past.size {
+        is_last_chance(past, index) and count == ride.boarded - past[index].boarded
+      }
   }
 }
 
-fn seat_hint(seat: Size) -> Text { "Hint: seat {seat + 1} can lead to a win." }
-
-fn undo_hint(undos: Int) -> Text {
-  "Hint: no seat wins from here. Undo {undos.with_noun("seat", "seats")}."
+// Whether `past[index]` is the latest choice of a seat from which the ride could be won.
+spec fn is_last_chance(past: [Ride], index: Int) -> Bool {
+  0 <= index < past.size and every later in index..past.size {
+    (past[later].is_anyone_waiting() and can_be_won(past[later])) == (later == index)
+  }
 }
 
-// Clears the notice and any pause, and takes the cursor to the nearest free seat.
+// Ends any pause, and takes the cursor to the nearest free seat.
 fn Game.refresh(edit self) {
-  @notice.clear()
+  proved require @notice is none
+
   @is_paused = false
   if @ride.phase() is not :seating(_) { return }
   var free_seats = List<Size>()

@@ -2,7 +2,7 @@
 import extra/term_ui as ui
 import extra/tui { Run, Style }
 import ./app { App }
-import ./game { Game }
+import ./game { Game, Notice }
 import ./moods { Mood }
 import ./ride { Ride }
 import ./scene { bad, good, muted, strong }
@@ -145,10 +145,10 @@ fn ride_screen(edit game: Game) {
   )
   stop_log(game.ride)
   ui.column(() => {
-    if game.notice.is_empty() {
-      ui.styled_text(prompt(game), wraps: false)
+    if game.notice is some(notice) {
+      ui.label(" {notice_in_words(notice)}", style: strong)
     } else {
-      ui.label(" {game.notice}", style: strong)
+      ui.styled_text(prompt(game), wraps: false)
     }
 
     ride_keys(edit game)
@@ -176,6 +176,18 @@ fn stop_log(ride: Ride) {
       }
     })
   })
+}
+
+fn notice_in_words(notice: Notice) -> Text {
+  match notice {
+    :seat_taken(seat) => "Seat {seat + 1} is taken."
+    :no_such_seat(seat) => "There's no seat {seat + 1}."
+    :nothing_to_undo => "There's nothing to undo."
+    :hint(:take_seat(seat)) => "Hint: seat {seat + 1} can lead to a win."
+    :hint(:undo_seats(count)) => {
+      "Hint: no seat wins from here. Undo {count.with_noun("seat", "seats")}."
+    }
+  }
 }
 
 fn prompt(game: Game) -> List<Run> {
