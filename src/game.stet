@@ -53,6 +53,7 @@ pub fn Game.move_cursor(edit self, direction: Int) {
 
   claim @ride == old @ride
 
+  @notice = none
   var seat = @cursor + direction
   while @ride.bus.rider_at(seat) is not none { seat += direction }
   if @ride.bus.is_free(seat) { @cursor = seat }
