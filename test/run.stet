@@ -39,6 +39,10 @@ fn main() {
   terminal.add("m\x1b[F\r12h".bytes)
   wait_for(terminal, edit screen, "Undo 2 seats")
 
+  // A key that's held down repeats, and the next key mustn't have to wait behind that.
+  terminal.add("{"h".repeat(200)}u".bytes)
+  wait_for(terminal, edit screen, "Bo boards")
+
   // The last step's reason has to be in sight, with the "stays put" lines that arrive with it.
   terminal.add("r123\r\r34\r\r14\r\r3\r".bytes)
   wait_for(terminal, edit screen, "Next stop: Home")
