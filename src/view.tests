@@ -1,5 +1,6 @@
 // A Session runs the view with no terminal.
 import random
+import tasks
 import ./routes { routes }
 
 const left = "\x1b[D"
@@ -317,6 +318,26 @@ test "no keys crash the game or push text off the screen" (route: RouteNumber, c
     expect not is_cut_off(player.press(keys[choice % keys.size]))
     if choice % 2 == 0 { expect not is_cut_off(player.wait(step_time)) }
   }
+}
+
+// Holds a key down for ten seconds, at 30 repeats a second, and fails the test if the game needs
+// longer than that to take them. A test counts CPU time in steps, so any machine gives one result.
+// By that count a single hint takes over three seconds, so a much shorter hold won't do.
+fn Player.hold_down(self, event: tui.Event) -> Text {
+  tasks.isolated(limits: tasks.Limits { cpu: :total(10s) }, () => {
+    var player = copy self
+    for _ in 0..300 { player.session.send_event(event) }
+    player.screen()
+  })
+}
+
+test "the game keeps up with any key that's held down, anywhere on the largest route" {
+  set_time_limit(120s)
+  var player = on_route(10)
+  _ = player.press(
+    each("", "12", to_crowded_stop, "{to_crowded_stop}\r", "{to_crowded_stop}\r\r", "m", "?")
+  )
+  for event in player.session.active_events() { expect not is_cut_off(player.hold_down(event)) }
 }
 
 test "in a very tall window, the keys stay near the bus" {
