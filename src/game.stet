@@ -177,6 +177,9 @@ pub fn Game.hint(edit self) {
   claim @ride == old @ride
   claim @notice is some(:hint(_))
 
+  // The search can take half a second, and a key that's held down asks many times in that.
+  if @notice is some(:hint(_)) { return }
+
   if solver.winning_seats(@ride) is some(seats) {
     @cursor = seats[0]
     @notice = :hint(:take_seat(seats[0]))
