@@ -102,6 +102,13 @@ test "a long log follows its end, and can be scrolled back" {
   expect player.press(up.repeat(9)).contains(first)
 }
 
+test "when a skip leaves moves out of sight, the screen says how to read their reasons" {
+  var player = on_route(10)
+  screen = player.press("132\r\r81\r\r76\r")
+  expect not screen.contains("seat 6 → 1") and screen.contains("↑↓")
+  expect player.press(up.repeat(9)).contains("seat 6 → 1      crowded by Ada and Flo")
+}
+
 // The ways to get through a reshuffle.
 type Way = waiting | stepping | skipping
 
