@@ -381,13 +381,32 @@ fn expect_bus_is_shown(screen: Str, ride: Ride) {
   }
 }
 
+fn shows_line(screen: Str, line: story.Line) -> Bool {
+  screen.lines().any(row => {
+    row.starts_with(" {name_of(line.passenger)} ")
+      and row.contains(line.event)
+      and row.contains(line.reason)
+  })
+}
+
 fn expect_last_step_is_shown(screen: Str, ride: Ride) {
   told = story.lines(ride).last_where(line => line.event.contains("→")) else panic("it isn't told")
-  expect screen.lines().any(row => {
-    row.starts_with(" {name_of(told.passenger)} ")
-      and row.contains(told.event)
-      and row.contains(told.reason)
-  })
+  expect shows_line(screen, told)
+}
+
+// If any line of the log is out of sight, the screen names the arrows, and they bring it into view.
+fn expect_every_line_is_in_reach(screen: Str, player: Player) {
+  var unseen = story.lines(player.game().ride).filter(line => not shows_line(screen, line))
+  if unseen.is_empty() { return }
+  expect screen.contains("↑↓")
+
+  var reader = copy player
+  for key in List.filled(unseen.size, up) + List.filled(unseen.size, down) {
+    scrolled = reader.press(key)
+    unseen.retain(line => not shows_line(scrolled, line))
+  }
+
+  expect unseen == []
 }
 
 // Each ticket is marked if its passenger has stepped off, by whether they did so in its mood.
@@ -411,6 +430,7 @@ fn watch_ride(route: RouteNumber, rows: Int, seed: u64) {
     ride = player.game().ride
     expect not is_cut_off(screen)
     expect_tickets_are_marked(screen, ride)
+    expect_every_line_is_in_reach(screen, player)
     if ride.phase() is not :seating(_) { expect_bus_is_shown(screen, ride) }
     if not ride.bus.steps.is_empty() { expect_last_step_is_shown(screen, ride) }
 
