@@ -22,6 +22,7 @@ SPEC.md is a short brief. These are the answers that the program gives where it'
 - At a stop, passengers step off before anyone boards. There's no reshuffle in between.
 - A seat suits someone better if it has fewer unwelcome neighbors, or for Cheer, if it has any company. It needn't be perfect, and a mover doesn't think about how it would change their mood.
 - Once the bus has settled, anyone who is still uncomfortable gets a line that says why they stay. If those lines don't all fit below the last step's reason, that reason stays in sight, and the rest are reached by scrolling.
+- When a stop's lines don't all fit, their heading says how many more there are, and that ↑ and ↓ reach them.
 - A missed ticket doesn't end the ride. It's marked, and the bus goes on to the end of the line.
 - A hint or a refusal takes the place of the prompt, until the player presses ← or → or the ride changes.
 - Every route is open from the start, and hints and undos cost nothing.

@@ -157,25 +157,26 @@ fn ride_screen(edit game: Game) {
 
 fn stop_log(ride: Ride) {
   lines = story.lines(ride)
-  ui.column(height: :fill, () => {
-    ui.canvas(
-      height: :fixed(1),
-      (edit frame) => scene.draw_heading(edit frame, "At {ride.route.stops[ride.stop]}"),
-    )
+  ui.with_size((_, rows) => ui.column(height: :fill, () => {
+    var title = "At {ride.route.stops[ride.stop]}"
+    hidden = lines.size - (rows - 1)
+    if hidden > 0 {
+      title.add(" (↑↓ for {hidden.with_noun("more line", "more lines")})")
+    }
 
-    ui.with_size((_, rows) => {
-      // A new line or a new height makes this a new list, which starts at its end.
-      name = "log {ride.stop} {lines.size} {rows}"
-      ui.scroll_list(name, lines.size, follows_end: true, index => {
-        ui.styled_text(scene.line_runs(lines[index]), wraps: false)
-      })
+    ui.canvas(height: :fixed(1), (edit frame) => scene.draw_heading(edit frame, title))
 
-      // The "stays put" lines arrive with the last step, and mustn't push its reason out of sight.
-      if story.latest_step_index(ride) is some(index) and ui.after(name, 0s) {
-        ui.scroll_to(name, index)
-      }
+    // A new line or a new height makes this a new list, which starts at its end.
+    name = "log {ride.stop} {lines.size} {rows}"
+    ui.scroll_list(name, lines.size, follows_end: true, index => {
+      ui.styled_text(scene.line_runs(lines[index]), wraps: false)
     })
-  })
+
+    // The "stays put" lines arrive with the last step, and mustn't push its reason out of sight.
+    if story.latest_step_index(ride) is some(index) and ui.after(name, 0s) {
+      ui.scroll_to(name, index)
+    }
+  }))
 }
 
 fn notice_in_words(notice: Notice) -> Text {

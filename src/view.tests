@@ -105,8 +105,12 @@ test "a long log follows its end, and can be scrolled back" {
 test "when a skip leaves moves out of sight, the screen says how to read their reasons" {
   var player = on_route(10)
   screen = player.press("132\r\r81\r\r76\r")
-  expect not screen.contains("seat 6 → 1") and screen.contains("↑↓")
+  expect not screen.contains("seat 6 → 1") and screen.contains("↑↓ for 7 more lines")
   expect player.press(up.repeat(9)).contains("seat 6 → 1      crowded by Ada and Flo")
+  player.session.resize((80, 30))
+  expect player.screen().contains("↑↓ for 1 more line)")
+  player.session.resize((80, 31))
+  expect not player.screen().contains("↑↓")
 }
 
 // The ways to get through a reshuffle.
