@@ -33,6 +33,11 @@ pub type Game {
   claim every method { @was_won == (old @was_won or @ride.meets_every_ticket()) }
   claim every method { @ride.route == (old @ride).route }
 
+  // A pause never carries over to another reshuffle.
+  claim every method {
+    if @ride.stop != (old @ride).stop or @ride.boarded != (old @ride).boarded { not @is_paused }
+  }
+
   // A notice is true for as long as it shows, and goes once the cursor or the ride moves on.
   claim if @notice is some(notice) { is_true(notice, @ride, @cursor, @past) }
   claim every method {
@@ -60,7 +65,9 @@ pub fn Game.move_cursor(edit self, direction: Int) {
 }
 
 pub fn Game.choose_seat(edit self, seat: Size) {
-  claim if (old @ride).is_anyone_waiting() and (old @ride).bus.is_free(seat) {
+  claim if (old @ride).is_anyone_waiting()
+      and seat < @ride.route.seat_count
+      and (old @ride).bus.seats[seat] is none {
     @ride.is_seating_after(old @ride, seat)
   } else {
     @ride == old @ride
@@ -82,6 +89,7 @@ pub fn Game.choose_seat(edit self, seat: Size) {
 
 pub fn Game.step(edit self) {
   claim if (old @ride).is_step_due() { @ride.is_step_after(old @ride) } else { self == old self }
+  claim @is_paused == old @is_paused
 
   if @ride.phase() is not :reshuffling { return }
   @past.push(@ride)
@@ -107,6 +115,7 @@ pub fn Game.skip_reshuffle(edit self) {
 
 pub fn Game.step_and_pause(edit self) {
   claim if (old @ride).is_step_due() { @ride.is_step_after(old @ride) } else { @ride == old @ride }
+  claim @is_paused
 
   @is_paused = true
   @step()
@@ -114,6 +123,7 @@ pub fn Game.step_and_pause(edit self) {
 
 // Goes back one step, but no further than the start of this stop's reshuffle.
 pub fn Game.step_back(edit self) {
+  claim @is_paused
   claim if (old @ride).bus.steps.is_empty() {
     @ride == old @ride
   } else {

@@ -184,6 +184,15 @@ test "the arrows pause the reshuffle, and step through it both ways" {
   expect player.press("{left}{left}") == start
 }
 
+test "the right arrow pauses too, and the next reshuffle plays by itself again" {
+  var player = on_route(3)
+  paused = player.press("13{right}")
+  expect paused.contains("Paused") and player.wait(10s) == paused
+  expect player.press(each("u3", "r13", "\r\r\r")).contains("The bus stirs")
+  _ = player.wait(step_time)
+  expect player.game().ride.bus.steps.size == 1
+}
+
 test "undo takes back one seat at a time, even from a later stop" {
   var player = on_route(3)
   start = player.screen()
