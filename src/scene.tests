@@ -84,6 +84,30 @@ test "the tickets say where and how each passenger gets on and off" {
   ]
 }
 
+test "the current stop and the next passenger's ticket are highlighted" {
+  var ride = after_a_move(), frame = Frame.new((80, ticket_rows))
+  expect stop_runs(ride).filter(run => run.style.reverse).map(run => run.text) == [" A Depot "]
+  ride.drive_on()
+  expect stop_runs(ride).filter(run => run.style.reverse).map(run => run.text) == [" B Bandstand "]
+  draw_tickets(edit frame, ride)
+  expect ui.highlighted_text(frame).trim() == "Cy"
+}
+
+fn bright_wishes(ride: Ride) -> List<Text> {
+  var frame = Frame.new((42, bus_rows))
+  draw_bus(edit frame, ride, 0)
+  frame.runs()[3]
+    .filter(run => run.text.starts_with("→") and not run.style.dim)
+    .map(run => run.text)
+}
+
+test "the mood on a ticket is bright just when the next stop is its passenger's" {
+  var ride = after_a_move()
+  expect bright_wishes(ride) == ["→Temper"]
+  ride.drive_on()
+  expect bright_wishes(ride) == ["→Temper", "→Worry"]
+}
+
 test "the table is printed in full" {
   expect drawn(46, table_rows, (edit frame) => draw_table(edit frame, none)) == [
     "Mood ─── beside ─ turns to ─── can't stand ───",

@@ -215,7 +215,12 @@ test "r starts the route again" {
 test "following the hints wins every route" {
   var player = on_route(each(1..=routes.size))
   while player.game().ride.phase() is not :finished {
-    _ = player.press(if player.game().ride.phase() is :seating(_) { "h\r" } else { "\r" })
+    if player.game().ride.phase() is :seating(_) {
+      screen = player.press("h")
+      expect screen.contains("Hint: seat {player.game().cursor + 1} can")
+    }
+
+    _ = player.press("\r")
   }
 
   expect player.screen().contains("Ding ding!")
