@@ -251,12 +251,13 @@ fn Game.refresh(edit self) {
   @cursor = nearest else panic("every route has a seat for everyone aboard")
 }
 
-// If nobody was waiting in any ride from `past[from]` on, then nobody has boarded since.
+// If nobody boards between one ride and the next, from `past[from]` on, nobody has boarded since.
 proof fn nobody_boards(past: [Ride], from: Size, now: Ride) {
   require from <= past.size
-  require every index in 1..past.size { past[index].comes_after(past[index - 1]) }
-  require if past.last() is some(before) { now.comes_after(before) }
-  require every index in from..past.size { not past[index].is_anyone_waiting() }
+  require every index in from..past.size {
+    (past.get(index + 1) else now).boarded == past[index].boarded
+  }
+
   decreases past.size - from
 
   claim now.boarded == (past.get(from) else now).boarded
