@@ -7,6 +7,10 @@ SPEC.md is a short brief. These are the answers that the program gives where it'
 - **What's in the table?** The brief gives none, so it's invented. It's in src/moods.stet.
 - **What stops a chain of moods?** The brief only limits moves. Here a mood also changes at most once per stop, so that every reshuffle ends. If its cause is still there at the next stop, it changes again then.
 - **Who goes first?** Moods change before anyone moves, and the passenger nearest the front goes first. That's asked afresh after every step, so a move can set off more changes.
+- **Should one key both skip and drive on?** Enter does both. If it's pressed to skip just after the bus has settled, it drives on, and that stop's reasons can only be read again by undoing a seat. The alternative is to let ← go back over a drive.
+- **Should a restart be undoable?** r clears the ride at once, even a winning one, and u doesn't bring it back. It could ask first, or be undone.
+- **Should a paused reshuffle resume?** Once paused, it can only be stepped or skipped. A key could set it playing again.
+- **Must a route's tip help to win it?** Two state a rule that's no use there, and could be reworded. Seaside Special's speaks of going full circle, which takes four changes, and it has time for three. Wedding Party's is about ties, and none of its winning rides has one.
 
 ## Rules that must always hold
 1. A seat holds one passenger, and nobody vanishes or turns up in two seats.

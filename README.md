@@ -44,7 +44,7 @@ These hold for any route and any choices.
 
 **The bus**
 - A seat holds one passenger and nobody is in two. Everyone is on the bus from the stop where they're seated until the stop on their ticket, and steps off there in the mood that they were in.
-- Whoever is next in line gets the seat that you chose, in the mood on their ticket. A seat is refused only if it's taken or isn't there.
+- Whoever is next in line gets the seat that you chose, in the mood that they board in. A seat is refused only if it's taken or isn't there.
 - Nobody moves twice or changes mood twice at one stop, and everyone may again at the next.
 - Moods change, and passengers are uncomfortable, exactly as the table above says. Two unwelcome neighbors are worse than one.
 - Each step of a reshuffle is the one that the rules above call for, including the nearest seat and the tie, and nothing else changes. Someone who is comfortable never moves.
@@ -57,18 +57,21 @@ These hold for any route and any choices.
 **The game**
 - Whatever you undo, pause or skip, the ride has come from the route's start by the rules. The seats that you choose are all that the rules leave open, so the same choices give the same ride. The compiler also checks that a ride can't read a clock, a random number or anything else outside it.
 - Undo takes back just the last seat, and stepping back takes back just the last step.
+- Stepping either way pauses a reshuffle, and a pause never carries over to another.
 - A ride counts as won exactly when everyone has stepped off in the mood on their ticket. A route counts as won from then on, and not before.
 - If the ride can still be won, a hint points to a seat that can win. If it can't, the hint gives the fewest seats to undo before it can.
+- A hint or a refusal is true for as long as it shows, and goes once the cursor or the ride moves on.
 
 ## Where the proofs stop
-They stop at the game's state, in src/game.stet. Nothing is proved about the words that src/story.stet makes of a reason, what's drawn, or which key does what.
+They stop at the game's state, in src/game.stet. Nothing is proved about how a reason, a hint or a refusal is put into words, what's drawn, which key does what, or the timer that plays a reshuffle.
 
 They say what a call has done if it returns, and not that it can't panic. These are checked as the game runs: indexes and arithmetic that the compiler couldn't prove safe, that there's a free seat for whoever is waiting, and that a hint finds some point from which the route can be won.
 
 ## What's only tested
-- That each of the ten routes can be won, and that following the hints wins it.
+- That each of the ten routes can be won, that following the hints wins it, and that they name the seat that they point to.
 - The wording of the reasons, and which neighbors they blame. On every bus of five seats, and generated ones of eight, each line is compared with what an onlooker who sees only the seats would say.
-- That each step's reason is on the screen when the step is taken, and that the bus, the tickets and the menu show the game as it is. Random rides on every route are read at every step, in windows of 24 to 40 rows. If you skip a reshuffle, the last step's reason is in sight, and earlier ones may need scrolling.
+- That each step's reason is on the screen when the step is taken, and that the bus, the tickets and the menu show the game as it is. Random rides on every route are read at every step, in windows of 24 to 40 rows. If you skip a reshuffle, the last step's reason is in sight. Whenever lines are out of sight, the screen says so, and ↑ and ↓ reach them.
 - The keys, including every seat of every route, and the cursor, the timer and the rest of the screen.
+- That the game keeps up with any key that's held down, on the largest route.
 
 As a check on the claims themselves, every bus of up to six seats, and generated ones of eight, are also compared with a plain version of the rules.
