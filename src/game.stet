@@ -105,6 +105,7 @@ pub fn Game.skip_reshuffle(edit self) {
   }
 
   while @ride.phase() is :reshuffling {
+    // Skipping takes the same steps as watching, and does nothing else.
     invariant @ride.differs_only_in_bus(old @ride) and @ride.bus.is_steps_after((old @ride).bus)
     decreases 2 * max_passengers - @ride.bus.steps.size
 
