@@ -1,16 +1,7 @@
 # Notes
 
 ## Open questions about the spec
-SPEC.md is a short brief. These are the answers that the program gives where it's silent.
-
-- **Who is a neighbor?** The seats are in one line, so a neighbor is whoever sits directly ahead or behind.
-- **What's in the table?** The brief gives none, so it's invented. It's in src/moods.stet.
-- **What stops a chain of moods?** The brief only limits moves. Here a mood also changes at most once per stop, so that every reshuffle ends. If its cause is still there at the next stop, it changes again then.
-- **Who goes first?** Moods change before anyone moves, and the passenger nearest the front goes first. That's asked afresh after every step, so a move can set off more changes.
-- **Should one key both skip and drive on?** Enter does both. If it's pressed to skip just after the bus has settled, it drives on, and that stop's reasons can only be read again by undoing a seat. The alternative is to let ← go back over a drive.
-- **Should a restart be undoable?** r clears the ride at once, even a winning one, and u doesn't bring it back. It could ask first, or be undone.
-- **Should a paused reshuffle resume?** Once paused, it can only be stepped or skipped. A key could set it playing again.
-- **Must a route's tip help to win it?** Two state a rule that's no use there, and could be reworded. Seaside Special's speaks of going full circle, which takes four changes, and it has time for three. Wedding Party's is about ties, and none of its winning rides has one.
+None.
 
 ## Rules that must always hold
 1. A seat holds one passenger, and nobody vanishes or turns up in two seats.
@@ -20,8 +11,14 @@ SPEC.md is a short brief. These are the answers that the program gives where it'
 5. The same choices always produce the same ride.
 6. I win exactly when everyone has stepped off, at their own stop, in the mood on their ticket.
 7. Every route can be won.
+8. Undoing a restart gives me back exactly the ride that I had, with all that I could undo in it.
+9. Pausing and playing never change what happens on a ride.
 
 ## Other rules that a player would notice
+- The seats are in one line, so a neighbor is whoever sits directly ahead or behind.
+- The table of moods is the one in README.md and src/moods.stet.
+- A passenger's mood changes at most once per stop. If its cause is still there at the next stop, it changes again then.
+- Moods change before anyone moves, and the passenger nearest the front goes first. That's asked afresh after every step, so a move can set off more changes.
 - Passengers are seated in the order of their tickets, and the reshuffle waits until everyone at the stop is seated. Those who have just boarded may move too.
 - At a stop, passengers step off before anyone boards. There's no reshuffle in between.
 - A seat suits someone better if it has fewer unwelcome neighbors, or for Cheer, if it has any company. It needn't be perfect, and a mover doesn't think about how it would change their mood.
@@ -29,6 +26,11 @@ SPEC.md is a short brief. These are the answers that the program gives where it'
 - When a stop's lines don't all fit, their heading says how many more there are, and that ↑ and ↓ reach them.
 - A missed ticket doesn't end the ride. It's marked, and the bus goes on to the end of the line.
 - A hint or a refusal takes the place of the prompt, until the player presses ← or → or the ride changes.
+- Enter both skips a reshuffle and drives on. After one Enter too many, u and then Enter plays that stop again.
+- In a reshuffle, Space pauses it or sets it playing, and the key bar says which. It takes no step itself, and the next step comes after the usual wait, in full. On a settled bus it does nothing, so a pause that comes late can't drive off.
+- After a restart, u or Backspace brings back the old ride and its cursor, at the same stop and step, even if it was finished. An unfinished reshuffle plays on, even if it had been paused. A hint or a refusal doesn't come back.
+- Seating someone lets the old ride go for good, and nothing else does. While there's one to bring back, the key bar says "u undo restart" in place of "u undo" and "r restart".
+- If nobody has been seated, r does nothing.
 - Every route is open from the start, and hints and undos cost nothing.
 - A ride waits while the menu or the rules are showing, or the window is too small.
 - Nothing is saved. Wins and unfinished rides last until the program ends.
