@@ -311,6 +311,15 @@ test "every page fits in 80 by 24" {
   expect not is_cut_off(player.press("m")) and not is_cut_off(player.press("?"))
 }
 
+test "the menu and the ride show the whole tip for Seaside Special and Wedding Party" {
+  (route, tip) = each(
+    (7, "A mood changes once a stop, and Cy has to change twice."),
+    (9, "Bo goes the long way round: Cheer, then Worry, then Temper."),
+  )
+  var player = on_route(route)
+  expect player.screen().contains(tip) and player.press("m").contains(tip)
+}
+
 type RouteNumber = Int where 1 <= it <= 10
 
 test "no keys crash the game or push text off the screen" (route: RouteNumber, choices: List<u8>) {
