@@ -1,7 +1,7 @@
 # Notes
 
 ## Open questions about the spec
-None.
+- **Should Market Day's tip lose its "and maybe a lonely neighbor"?** All 37 winning rides use a seat that someone left by stepping off, so the tip points the right way, and it stays. But in none of them does that leave anyone lonely. It could read "Whoever steps off leaves a seat, and someone else will need it."
 
 ## Rules that must always hold
 1. A seat holds one passenger, and nobody vanishes or turns up in two seats.
@@ -13,6 +13,7 @@ None.
 7. Every route can be won.
 8. Undoing a restart gives me back exactly the ride that I had, with all that I could undo in it.
 9. Pausing and playing never change what happens on a ride.
+10. What a route's tip says will happen does happen on a ride that wins it.
 
 ## Other rules that a player would notice
 - The seats are in one line, so a neighbor is whoever sits directly ahead or behind.
