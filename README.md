@@ -69,6 +69,7 @@ They say what a call has done if it returns, and not that it can't panic. These 
 
 ## What's only tested
 - That each of the ten routes can be won, that following the hints wins it, and that they name the seat that they point to.
+- That what a tip says will happen does happen on a ride that wins its route.
 - The wording of the reasons, and which neighbors they blame. On every bus of five seats, and generated ones of eight, each line is compared with what an onlooker who sees only the seats would say.
 - That each step's reason is on the screen when the step is taken, and that the bus, the tickets and the menu show the game as it is. Random rides on every route are read at every step, in windows of 24 to 40 rows. If you skip a reshuffle, the last step's reason is in sight. Whenever lines are out of sight, the screen says so, and ↑ and ↓ reach them.
 - The keys, including every seat of every route, and the cursor, the timer and the rest of the screen.

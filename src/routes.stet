@@ -76,7 +76,7 @@ pub const routes: List<Route> = [
   },
   Route {
     title: "Seaside Special",
-    tip: "A mood changes once a stop, so a long trip can go full circle.",
+    tip: "A mood changes once a stop, and Cy has to change twice.",
     seat_count: 6,
     stops: ["Station", "Dunes", "Pier", "Lighthouse"],
     tickets: [
@@ -103,7 +103,7 @@ pub const routes: List<Route> = [
   },
   Route {
     title: "Wedding Party",
-    tip: "A tie goes toward the front, so leave your gaps with care.",
+    tip: "Bo goes the long way round: Cheer, then Worry, then Temper.",
     seat_count: 7,
     stops: ["Florist", "Tailor", "Chapel", "Gardens", "Ballroom"],
     tickets: [

@@ -98,11 +98,9 @@ fn Win.bears_out(self, tip: Str) -> Bool {
     }
     // The lonely neighbor is only a maybe, and isn't looked for. See the question in NOTES.md.
     "Whoever steps off leaves a seat, and maybe a lonely neighbor." => @reuses_a_seat()
-    "A mood changes once a stop, so a long trip can go full circle." => {
-      @steps().any(step => @turns_of(name_of(step.rider.passenger)).size == Mood.all.size)
-    }
-    "A tie goes toward the front, so leave your gaps with care." => {
-      @steps().any(step => step.action is :move(move) and move.tied_with is not none)
+    "A mood changes once a stop, and Cy has to change twice." => @turns_of("Cy").size == 2
+    "Bo goes the long way round: Cheer, then Worry, then Temper." => {
+      @turns_of("Bo") == [:cheer, :worry, :temper]
     }
     // These two don't say that anything will happen.
     "Work back from the last stop: who must sit beside whom?" => true
@@ -116,4 +114,15 @@ test "what a tip tells of happens on a ride that wins its route" {
   misleading =
     routes.filter(route => not wins_from(Ride.new(route)).any(win => win.bears_out(route.tip)))
   expect misleading.map(route => route.title) == []
+}
+
+test "on every ride that wins Seaside Special, Cy turns to Worry and then Temper" {
+  wins = wins_from(Ride.new(routes[6]))
+  expect wins.size == 40 and wins.all(win => win.turns_of("Cy") == [:worry, :temper])
+}
+
+test "on every ride that wins Wedding Party, Bo turns to Cheer, Worry and then Temper" {
+  set_time_limit(120s)
+  wins = wins_from(Ride.new(routes[8]))
+  expect wins.size == 126 and wins.all(win => win.turns_of("Bo") == [:cheer, :worry, :temper])
 }
