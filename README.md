@@ -35,8 +35,8 @@ Moods change first, and then people move, with the front going first. A mover ta
 | Enter or Space | Skips to the end of a reshuffle, or drives on |
 | ↑ ↓ | Scrolls the reasons, or chooses a route |
 | h | Points to a seat that can win, or says how far to undo |
-| u or Backspace | Takes back the last seat |
-| r | Restarts the route |
+| u or Backspace | Takes back the last seat, or a restart |
+| r | Restarts the route, which can be undone until you seat someone |
 | m or Esc, ?, q | Menu, rules, quit |
 
 ## What's proved

@@ -10,6 +10,9 @@ pub type Notice = seat_taken(Size) | no_such_seat(Size) | nothing_to_undo | hint
 
 pub type Hint = take_seat(Size) | undo_seats(Int)
 
+// What a restart takes from a game, and undoing it puts back.
+data OldRide { ride: Ride, cursor: Size, past: List<Ride> }
+
 pub type Game {
   pub readonly ride: Ride,
   // While someone is waiting, this is a free seat.
@@ -21,6 +24,8 @@ pub type Game {
   pub readonly was_won: Bool = false,
   // The ride as it was before each seating, step and drive, oldest first.
   past: List<Ride> = [],
+  // This is kept from a restart until someone is seated.
+  before_restart: OldRide? = none,
 }
   // Whatever was undone, paused or skipped, the ride has come from the route's start by the rules.
   claim (@past.first() else @ride).is_at_start()
@@ -82,6 +87,7 @@ pub fn Game.choose_seat(edit self, seat: Size) {
   }
 
   @notice = none
+  @before_restart = none
   @past.push(before)
   @cursor = seat
   @refresh()
@@ -148,14 +154,27 @@ pub fn Game.drive_on(edit self) {
   @refresh()
 }
 
-// Takes back the last choice of a seat, and all that followed from it.
+pub fn Game.can_undo_restart(self) -> Bool { @before_restart is not none }
+
+// Takes back a restart, or else the last choice of a seat and all that followed from it.
 pub fn Game.undo(edit self) {
-  claim if (old @ride).boarded == 0 {
+  claim if (old @before_restart) is some(kept) {
+    @ride == kept.ride
+      and @cursor == kept.cursor
+      and @past == kept.past
+      and @notice is none
+      and not @is_paused
+  } else if (old @ride).boarded == 0 {
     @ride == old @ride
   } else {
     (old @past).has(@ride)
       and @ride.is_anyone_waiting()
       and @ride.boarded == (old @ride).boarded - 1
+  }
+
+  if @before_restart is some(OldRide { ride, cursor, past }) {
+    self = Game { ride, cursor, past, was_won: @was_won }
+    return
   }
 
   index = @past.find_last_where(earlier => earlier.phase() is :seating(_)) else {
@@ -176,9 +195,16 @@ pub fn Game.undo(edit self) {
 }
 
 pub fn Game.restart(edit self) {
-  claim @ride.is_at_start()
+  claim if (old @ride).boarded == 0 {
+    self == old self
+  } else {
+    @ride.is_at_start()
+      and @before_restart == OldRide { ride: old @ride, cursor: old @cursor, past: old @past }
+  }
 
-  self = Game { ride: Ride.new(@ride.route), was_won: @was_won }
+  if @ride.boarded == 0 { return }
+  before_restart = OldRide { ride: @ride, cursor: @cursor, past: @past }
+  self = Game { ride: Ride.new(@ride.route), was_won: @was_won, before_restart }
 }
 
 // Points to a seat that can still win, or says how far back the last such choice was.

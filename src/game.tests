@@ -25,12 +25,16 @@ test "the same choices give the same ride, whatever was undone, paused or skippe
   route: RouteIndex,
   inputs: List<Input>,
 ) {
-  var game = Game.new(routes[route]), choices = List<Size>()
+  var game = Game.new(routes[route]), choices = List<Size>(), restarted = List<Size>()
   for input in inputs {
     match input {
       :seat(seat) => match game.ride.phase() {
         :seating(_) => {
-          if game.ride.bus.is_free(seat) { choices.push(seat) }
+          if game.ride.bus.is_free(seat) {
+            choices.push(seat)
+            restarted.clear()
+          }
+
           game.choose_seat(seat)
         }
         :reshuffling => game.skip_reshuffle()
@@ -42,16 +46,17 @@ test "the same choices give the same ride, whatever was undone, paused or skippe
       :back => game.step_back()
       :skip => game.skip_reshuffle()
       :undo => {
-        _ = choices.pop()
+        if restarted.is_empty() { _ = choices.pop() } else { choices = replace(edit restarted, []) }
         game.undo()
       }
       :restart => {
-        choices.clear()
+        if not choices.is_empty() { restarted = replace(edit choices, []) }
         game.restart()
       }
     }
 
     expect game.ride == straight_to(game.ride, choices)
+    expect game.can_undo_restart() == not restarted.is_empty()
     if game.ride.phase() is :seating(_) { expect game.ride.bus.is_free(game.cursor) }
   }
 }

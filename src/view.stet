@@ -226,7 +226,8 @@ fn prompt(game: Game) -> List<Run> {
 fn is_confirmed() -> Bool { ui.is_pressed(:enter) or ui.is_pressed(:char(' ')) }
 
 fn ride_keys(edit game: Game) {
-  key_bar("{phase_keys(game.ride)}  u:undo  r:restart  m:menu  ?:rules  q:quit")
+  undo_keys = if game.can_undo_restart() { "u:undo restart" } else { "u:undo  r:restart" }
+  key_bar("{phase_keys(game.ride)}  {undo_keys}  m:menu  ?:rules  q:quit")
   match game.ride.phase() {
     :seating(_) => seating_keys(edit game)
     :reshuffling => {

@@ -20,6 +20,13 @@ fn on_route(number: Size) -> Player {
 
 fn Player.game(self) -> Game { @app.games[@app.selected] }
 
+// Who is in each seat, such as "Ada Gloom".
+fn Player.seats(self) -> List<Text> {
+  @game().ride.bus.seats.map(occupant => {
+    if occupant is some(rider) { "{name_of(rider.passenger)} {rider.mood.title}" } else { "" }
+  })
+}
+
 fn Player.screen(edit self) -> Text {
   frame = @session.render((edit provider) => with ui.View = edit provider { show(edit @app) })
   frame.text()
@@ -209,7 +216,57 @@ test "undo takes back one seat at a time, even from a later stop" {
 test "r starts the route again" {
   var player = on_route(3)
   start = player.screen()
-  expect player.press("42\r\rr") == start
+  expect player.press("42\r\rr") == start.replace("u undo  r restart", "u undo restart")
+}
+
+test "u brings back a finished ride after a restart, with its seats still to undo" {
+  var player = on_route(3)
+  won = player.press("12\r\r3\r\r")
+  restarted = player.press("r")
+  expect player.game().ride == Ride.new(routes[2])
+  expect restarted.contains("h hint  u undo restart  m menu")
+  expect won.contains("Ding ding!") and player.press(each("u", "\x7f")) == won
+  expect player.press("u").contains("Cy boards") and player.screen().contains("At Bandstand")
+  expect player.game().cursor == 2 and player.seats()[3] == "Ada Worry"
+}
+
+test "the old ride outlasts a second r, a hint, a refusal, the cursor, the rules and other routes" {
+  var player = on_route(1)
+  before = player.press("12")
+  _ = player.press("rrh9{right}" + each("", "?\r", "h", "9"))
+  expect player.press("m{down}\r1m{up}\r").contains("u undo restart")
+  expect player.press("u") == before and before.contains("Cy boards in Cheer")
+  expect player.seats() == ["Ada Gloom", "Bo Gloom", "", ""] and player.game().cursor == 2
+}
+
+test "seating someone lets the old ride go for good" {
+  var player = on_route(1)
+  expect player.press("12r4u").contains("u undo  r restart")
+  expect player.seats() == ["", "", "", ""]
+  expect player.press("u").contains("There's nothing to undo.")
+}
+
+test "r does nothing if nobody has been seated" {
+  var player = on_route(1)
+  screen = player.press(each("", right, "9", "h", "u", "3u", "12r{right}9"))
+  game = player.game()
+  expect player.press("r") == screen and player.game() == game
+}
+
+test "a hint or a refusal doesn't come back with the ride" {
+  var player = on_route(1)
+  expect not player.press(each("12h", "122", "129")).contains("Cy boards")
+  expect player.press("ru").contains("Cy boards")
+}
+
+test "a paused reshuffle plays on when it's brought back" {
+  var player = on_route(1)
+  expect player.press("123{right}").contains("Paused")
+  expect player.press("ru").contains("The bus stirs")
+  expect player.seats() == ["Ada Gloom", "Bo Cheer", "Cy Cheer", ""]
+  expect player.wait(step_time).contains("All settled") and player.seats()[0] == "Ada Cheer"
+  _ = player.press("{left}{left}")
+  expect player.seats() == ["Ada Gloom", "Bo Gloom", "Cy Cheer", ""]
 }
 
 test "following the hints wins every route" {

@@ -50,6 +50,12 @@ fn main() {
 
   terminal.add("r563\r\r75\r\r13\r\r3\r\r".bytes)
   wait_for(terminal, edit screen, "Ding ding!")
+
+  // The longest ride comes back after a restart, however long r was held.
+  terminal.add("r".repeat(200).bytes)
+  wait_for(terminal, edit screen, "u undo restart")
+  terminal.add("u".bytes)
+  wait_for(terminal, edit screen, "Ding ding!")
   terminal.add("q".bytes)
 
   // Read to the end, since it can't end while the terminal's buffer is full.
