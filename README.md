@@ -30,9 +30,10 @@ Moods change first, and then people move, with the front going first. A mover ta
 
 | Key | What it does |
 |-|-|
-| 1 to 8, or ← → and Enter | Seats the next passenger |
+| 1 to 8, or ← → and Enter or Space | Seats the next passenger |
 | ← → in a reshuffle | Pauses it, and steps back or forward |
-| Enter or Space | Skips to the end of a reshuffle, or drives on |
+| Space in a reshuffle | Pauses it, or sets it playing |
+| Enter | Skips to the end of a reshuffle, or drives on |
 | ↑ ↓ | Scrolls the reasons, or chooses a route |
 | h | Points to a seat that can win, or says how far to undo |
 | u or Backspace | Takes back the last seat, or a restart |

@@ -120,6 +120,13 @@ pub fn Game.skip_reshuffle(edit self) {
   }
 }
 
+pub fn Game.pause_or_play(edit self) {
+  // Nothing else changes, so it takes no step.
+  claim self == Game { ..old self, is_paused: not old @is_paused }
+
+  @is_paused = not @is_paused
+}
+
 pub fn Game.step_and_pause(edit self) {
   claim if (old @ride).is_step_due() { @ride.is_step_after(old @ride) } else { @ride == old @ride }
   claim @is_paused

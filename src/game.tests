@@ -1,6 +1,6 @@
 import ./routes { routes }
 
-type Input = seat(SeatKey) | cursor(Bool) | step | back | skip | undo | restart
+type Input = seat(SeatKey) | cursor(Bool) | step | back | skip | pause | undo | restart
 type SeatKey = Int where 0 <= it < 9
 type RouteIndex = Int where 0 <= it < 10
 
@@ -45,6 +45,7 @@ test "the same choices give the same ride, whatever was undone, paused or skippe
       :step => game.step()
       :back => game.step_back()
       :skip => game.skip_reshuffle()
+      :pause => game.pause_or_play()
       :undo => {
         if restarted.is_empty() { _ = choices.pop() } else { choices = replace(edit restarted, []) }
         game.undo()

@@ -227,11 +227,12 @@ fn is_confirmed() -> Bool { ui.is_pressed(:enter) or ui.is_pressed(:char(' ')) }
 
 fn ride_keys(edit game: Game) {
   undo_keys = if game.can_undo_restart() { "u:undo restart" } else { "u:undo  r:restart" }
-  key_bar("{phase_keys(game.ride)}  {undo_keys}  m:menu  ?:rules  q:quit")
+  key_bar("{phase_keys(game)}  {undo_keys}  m:menu  ?:rules  q:quit")
   match game.ride.phase() {
     :seating(_) => seating_keys(edit game)
     :reshuffling => {
-      if is_confirmed() { game.skip_reshuffle() }
+      if ui.is_pressed(:enter) { game.skip_reshuffle() }
+      if ui.is_pressed(:char(' ')) { game.pause_or_play() }
       if ui.is_pressed(:left) { game.step_back() }
       if ui.is_pressed(:right) { game.step_and_pause() }
       if not game.is_paused and ui.after("step {game.ride.bus.steps.size}", step_time) {
@@ -239,7 +240,8 @@ fn ride_keys(edit game: Game) {
       }
     }
     :settled => {
-      if is_confirmed() { game.drive_on() }
+      // Space doesn't drive on, since it may be a pause that came too late.
+      if ui.is_pressed(:enter) { game.drive_on() }
       if ui.is_pressed(:left) { game.step_back() }
     }
     // Enter doesn't restart a lost ride, so that one too many can't wipe out the result.
@@ -260,10 +262,12 @@ fn seating_keys(edit game: Game) {
   }
 }
 
-fn phase_keys(ride: Ride) -> Text {
+fn phase_keys(game: Game) -> Text {
+  ride = game.ride
   match ride.phase() {
     :seating(_) => "1-{ride.bus.seats.size} or ←→ Enter:seat  h:hint"
-    :reshuffling => "←→:step  Enter:skip"
+    :reshuffling if game.is_paused => "←→:step  Space:play  Enter:skip"
+    :reshuffling => "←→:step  Space:pause  Enter:skip"
     :settled if ride.bus.steps.is_empty() => "Enter:drive on"
     :settled => "Enter:drive on  ←:step back"
     :finished if ride.is_won() => "Enter:go on"

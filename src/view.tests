@@ -200,6 +200,48 @@ test "the right arrow pauses too, and the next reshuffle plays by itself again" 
   expect player.game().ride.bus.steps.size == 1
 }
 
+test "Space pauses a reshuffle and sets it playing, and does nothing once the bus has settled" {
+  var player = on_route(1)
+  playing = player.press("123")
+  expect playing.contains("The bus stirs…") and playing.contains("Space pause")
+  paused = player.press(" ")
+  expect paused.contains("Paused") and paused.contains("Space play") and player.wait(5s) == paused
+  expect playing.ends_with("q quit") and paused.ends_with("q quit")
+  expect player.press(" ") == playing
+  expect player.seats() == ["Ada Gloom", "Bo Gloom", "Cy Cheer", ""]
+  first = player.wait(step_time)
+  expect player.seats() == ["Ada Gloom", "Bo Cheer", "Cy Cheer", ""]
+  settled = player.wait(step_time)
+  expect player.seats() == ["Ada Cheer", "Bo Cheer", "Cy Cheer", ""]
+  expect settled.contains("All settled. Next stop: Sunny Side.")
+
+  game = player.game()
+  expect player.press(" ") == settled and player.game() == game
+  expect player.press("{left} ") == first and player.wait(step_time) == settled
+  expect player.press("\r").contains("Ding ding!")
+}
+
+test "a reshuffle that plays on waits in full, however soon the keys follow each other" {
+  var player = on_route(1)
+  playing = player.press("123")
+  _ = player.wait(step_time - 1ms)
+  keys: List<Str> = each([" ", " "], [left, " "], [right, left, " "], ["r", "u"])
+  if each(true, false) {
+    _ = player.press(keys.join(""))
+  } else {
+    for key in keys { _ = player.press(key) }
+  }
+
+  expect player.wait(step_time - 1ms) == playing
+  expect player.wait(1ms).contains("cheered up")
+}
+
+test "after one Enter too many, u and then Enter plays that stop again" {
+  var player = on_route(3)
+  playing = player.press("13")
+  expect player.press("\r\r").contains("At Bandstand") and player.press("u\r") == playing
+}
+
 test "undo takes back one seat at a time, even from a later stop" {
   var player = on_route(3)
   start = player.screen()
@@ -505,6 +547,13 @@ fn expect_tickets_are_marked(screen: Str, ride: Ride) {
   }
 }
 
+fn expect_space_only_pauses_or_plays(edit player: Player) {
+  before = player.game()
+  screen = player.press(" ")
+  expect player.game().ride == before.ride and not is_cut_off(screen)
+  expect screen.contains(if before.is_paused { "Space pause" } else { "Space play" })
+}
+
 // Plays to the end of the line, taking seats at random, and reads the screen at every step.
 fn watch_ride(route: RouteNumber, rows: Int, seed: u64) {
   var player = on_route(route), rng = random.new(seed)
@@ -529,6 +578,7 @@ fn watch_ride(route: RouteNumber, rows: Int, seed: u64) {
         expect player.game().ride.bus.seat_of(ride.boarded) == seat
       }
       :reshuffling => {
+        if rng.below(4) == 0 { expect_space_only_pauses_or_plays(edit player) }
         screen = player.go_on(
           if player.game().is_paused or rng.below(4) == 0 { :stepping } else { :waiting }
         )

@@ -32,7 +32,9 @@ fn main() {
   wait_for(terminal, edit screen, "Routes won")
   terminal.add("\r".bytes)
   wait_for(terminal, edit screen, "Ada boards")
-  terminal.add("123".bytes)
+  terminal.add("123 ".bytes)
+  wait_for(terminal, edit screen, "Space play")
+  terminal.add(" ".bytes)
   wait_for(terminal, edit screen, "cheered up by Bo")
 
   // The largest route. These two seats can't win, so the hint has a long search.
