@@ -57,7 +57,9 @@ These hold for any route and any choices.
 
 **The game**
 - Whatever you undo, pause or skip, the ride has come from the route's start by the rules. The seats that you choose are all that the rules leave open, so the same choices give the same ride. The compiler also checks that a ride can't read a clock, a random number or anything else outside it.
-- Undo takes back just the last seat, and stepping back takes back just the last step.
+- Undoing a restart gives back exactly the ride that you had, with its cursor and all that you could undo in it, and with no pause, hint or refusal. Seating someone lets that ride go, and nothing else in its game does. If nobody has been seated, a restart does nothing.
+- Otherwise undo takes back just the last seat. Stepping back takes back just the last step.
+- Pausing or playing changes nothing but whether the reshuffle is paused.
 - Stepping either way pauses a reshuffle, and a pause never carries over to another.
 - A ride counts as won exactly when everyone has stepped off in the mood on their ticket. A route counts as won from then on, and not before.
 - If the ride can still be won, a hint points to a seat that can win. If it can't, the hint gives the fewest seats to undo before it can.
@@ -74,6 +76,8 @@ They say what a call has done if it returns, and not that it can't panic. These 
 - The wording of the reasons, and which neighbors they blame. On every bus of five seats, and generated ones of eight, each line is compared with what an onlooker who sees only the seats would say.
 - That each step's reason is on the screen when the step is taken, and that the bus, the tickets and the menu show the game as it is. Random rides on every route are read at every step, in windows of 24 to 40 rows. If you skip a reshuffle, the last step's reason is in sight. Whenever lines are out of sight, the screen says so, and ↑ and ↓ reach them.
 - The keys, including every seat of every route, and the cursor, the timer and the rest of the screen.
+- That a restart can still be undone after the menu, the rules or another route.
+- That a reshuffle that's set playing waits in full before its next step, and that Space does nothing on a settled bus.
 - That the game keeps up with any key that's held down, on the largest route.
 
 As a check on the claims themselves, every bus of up to six seats, and generated ones of eight, are also compared with a plain version of the rules.

@@ -28,13 +28,24 @@ pub type Game {
   before_restart: OldRide? = none,
 }
   // Whatever was undone, paused or skipped, the ride has come from the route's start by the rules.
-  claim (@past.first() else @ride).is_at_start()
-  claim every index in 1..@past.size { @past[index].comes_after(@past[index - 1]) }
-  claim if @past.last() is some(before) { @ride.comes_after(before) }
-  claim every earlier in @past { earlier.route == @ride.route }
+  claim leads_to(@past, @ride)
+
+  // So has a ride that can be brought back.
+  claim if @before_restart is some(kept) {
+    leads_to(kept.past, kept.ride) and kept.ride.route == @ride.route
+  }
+
+  // It's kept, untouched, for just as long as nobody has been seated.
+  claim if @before_restart is some(kept) { @ride.boarded == 0 and kept.ride.boarded > 0 }
+  claim every method {
+    if (old @before_restart) is not none and @ride.boarded == 0 {
+      @before_restart == old @before_restart
+    }
+  }
 
   // A route is ticked as won when every ticket is met, and only then. It stays ticked.
   claim if @ride.meets_every_ticket() { @was_won }
+  claim if @before_restart is some(kept) and kept.ride.meets_every_ticket() { @was_won }
   claim every method { @was_won == (old @was_won or @ride.meets_every_ticket()) }
   claim every method { @ride.route == (old @ride).route }
 
@@ -246,6 +257,14 @@ pub fn Game.hint(edit self) {
   }
 
   panic("every route can be won from its start")
+}
+
+// Whether `past` goes from the route's start to `ride`, by one seating, step or drive at a time.
+spec fn leads_to(past: [Ride], ride: Ride) -> Bool {
+  (past.first() else ride).is_at_start()
+    and (every index in 1..past.size { past[index].comes_after(past[index - 1]) })
+    and (if past.last() is some(before) { ride.comes_after(before) } else { true })
+    and every earlier in past { earlier.route == ride.route }
 }
 
 spec fn is_true(notice: Notice, ride: Ride, cursor: Size, past: [Ride]) -> Bool {
