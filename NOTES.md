@@ -1,7 +1,7 @@
 # Notes
 
 ## Open questions about the spec
-- **Should Market Day's tip lose its "and maybe a lonely neighbor"?** All 37 winning rides use a seat that someone left by stepping off, so the tip points the right way, and it stays. But in none of them does that leave anyone lonely. It could read "Whoever steps off leaves a seat, and someone else will need it."
+None.
 
 ## Rules that must always hold
 1. A seat holds one passenger, and nobody vanishes or turns up in two seats.
@@ -14,6 +14,9 @@
 8. Undoing a restart gives me back exactly the ride that I had, with all that I could undo in it.
 9. Pausing and playing never change what happens on a ride.
 10. What a route's tip says will happen does happen on a ride that wins it.
+11. Leaving and coming back gives me exactly the wins and rides that I had, with all that I could undo.
+12. Whatever is in the file, every ride that I'm shown has come from its route's start by the rules.
+13. A save is never left half written, and a file that the game refused is never changed.
 
 ## Other rules that a player would notice
 - The seats are in one line, so a neighbor is whoever sits directly ahead or behind.
@@ -34,4 +37,12 @@
 - If nobody has been seated, r does nothing.
 - Every route is open from the start, and hints and undos cost nothing.
 - A ride waits while the menu or the rules are showing, or the window is too small.
-- Nothing is saved. Wins and unfinished rides last until the program ends.
+- The game opens on the menu, with the route that was last chosen. Each ride is at the same stop and step, with the same cursor and reasons, and a restart can still be undone. A win stays ticked, even if its ride was undone or restarted.
+- An unfinished reshuffle comes back from a save paused. One that was behind a restart plays on when that's undone, as it always does. A hint or a refusal isn't saved.
+- The game is saved on q, Ctrl-C, a closed terminal or a signal to stop. A kill loses at most the last second.
+- A save that's damaged, in use, or can't be read or made stops the game from starting. It exits with 1, and prints one line with the file's name, what's wrong, and that `--no-save` plays without it. With no home folder and neither option, the line says that in place of a name.
+- A save is damaged if it isn't a save, is cut short, has had a byte changed, or holds a ride that the rules can't produce. So is a file of over a megabyte, which no save comes near.
+- A missing save is made as the game starts. A file that the player may not write is refused. A link is followed, and stays a link.
+- If a save fails during play, the last good one stays, and the menu and the ride show "Not saved" until one works. It's tried again on leaving, and at each change to what's saved, which a pause or a change of page isn't.
+- If the try on leaving fails, that's said on standard error, and q exits with 1. Ctrl-C and signals exit as they otherwise would. If all is saved already, leaving writes nothing.
+- A saved route is known by its title. If its number of seats, number of stops or tickets differ, it starts afresh and isn't won. A new route starts afresh, and one that's gone is dropped. If that was the chosen route, the first is chosen.
