@@ -63,7 +63,7 @@ pub const routes: List<Route> = [
   },
   Route {
     title: "Market Day",
-    tip: "Whoever steps off leaves a seat, and maybe a lonely neighbor.",
+    tip: "Whoever steps off leaves a seat, and someone else will need it.",
     seat_count: 5,
     stops: ["Farm Gate", "Mill", "Market", "Town Hall"],
     tickets: [

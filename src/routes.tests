@@ -96,8 +96,7 @@ fn Win.bears_out(self, tip: Str) -> Bool {
     "Two Worries wind each other up, and the one in front snaps." => {
       @moments.any(ride => did_front_go_first(ride, :worry))
     }
-    // The lonely neighbor is only a maybe, and isn't looked for. See the question in NOTES.md.
-    "Whoever steps off leaves a seat, and maybe a lonely neighbor." => @reuses_a_seat()
+    "Whoever steps off leaves a seat, and someone else will need it." => @reuses_a_seat()
     "A mood changes once a stop, and Cy has to change twice." => @turns_of("Cy").size == 2
     "Bo goes the long way round: Cheer, then Worry, then Temper." => {
       @turns_of("Bo") == [:cheer, :worry, :temper]
@@ -125,4 +124,10 @@ test "on every ride that wins Wedding Party, Bo turns to Cheer, Worry and then T
   set_time_limit(120s)
   wins = wins_from(Ride.new(routes[8]))
   expect wins.size == 126 and wins.all(win => win.turns_of("Bo") == [:cheer, :worry, :temper])
+}
+
+test "on every ride that wins Market Day, someone takes a seat that was left by stepping off" {
+  wins = wins_from(Ride.new(routes[5]))
+  expect routes[5].tip == "Whoever steps off leaves a seat, and someone else will need it."
+  expect wins.size == 37 and wins.all(win => win.reuses_a_seat())
 }
