@@ -1,5 +1,7 @@
 // A ride as the player has it, with a cursor for choosing seats and a history to go back through.
 // It knows nothing about the screen.
+part game_saving
+
 import ./bus { max_passengers, steps_are_few }
 import ./ride { Ride }
 import ./route { Route }

@@ -59,5 +59,67 @@ test "the same choices give the same ride, whatever was undone, paused or skippe
     expect game.ride == straight_to(game.ride, choices)
     expect game.can_undo_restart() == not restarted.is_empty()
     if game.ride.phase() is :seating(_) { expect game.ride.bus.is_free(game.cursor) }
+    expect_it_comes_back(game)
   }
+}
+
+fn expect_it_comes_back(game: Game) {
+  is_paused = game.ride.phase() is :reshuffling
+  expect Game.restore(game.ride.route, game.saved()) == Game { ..game, notice: none, is_paused }
+}
+
+test "the longest ride comes back from every moment, and from a restart there" {
+  var game = Game.new(routes[9])
+  while not game.was_won {
+    match game.ride.phase() {
+      :seating(rider) => game.choose_seat([4, 5, 2, 6, 4, 0, 2, 2][rider.passenger])
+      :reshuffling => game.step()
+      :settled => game.drive_on()
+      :finished => panic("those seats win")
+    }
+
+    expect_it_comes_back(game)
+    game.restart()
+    expect_it_comes_back(game)
+    game.undo()
+  }
+}
+
+fn saved_ride(events: [Event], cursor: Size = 3) -> SavedRide { SavedRide { events, cursor } }
+
+const sunny_win: List<Event> = [:seat(0), :seat(1), :seat(2), :step, :step, :drive]
+
+test "a ride that the rules can't produce doesn't come back, even behind a restart" {
+  ride = each(
+    saved_ride([:seat(0), :seat(0)]),
+    saved_ride([:seat(4)]),
+    saved_ride([:seat(0), :step]),
+    saved_ride([:seat(0), :drive]),
+    saved_ride(sunny_win[..3] + [:seat(3)]),
+    saved_ride(sunny_win[..4] + [:drive]),
+    saved_ride(sunny_win[..5] + [:step]),
+    saved_ride(sunny_win + [:drive]),
+    saved_ride([:seat(0)], cursor: 0),
+    saved_ride(sunny_win, cursor: 4),
+  )
+  saved = each(
+    SavedGame { ride, before_restart: none, was_won: true },
+    SavedGame { ride: saved_ride([]), before_restart: ride, was_won: true },
+  )
+  expect Game.restore(routes[0], saved) is none
+}
+
+test "nor does a win that isn't ticked, or a restart that couldn't have been kept" {
+  (start, started, won) = (saved_ride([]), saved_ride([:seat(0)]), saved_ride(sunny_win))
+  saved = each(
+    SavedGame { ride: won, before_restart: none, was_won: false },
+    SavedGame { ride: start, before_restart: won, was_won: false },
+    SavedGame { ride: started, before_restart: started, was_won: true },
+    SavedGame { ride: start, before_restart: start, was_won: true },
+  )
+  expect Game.restore(routes[0], saved) is none
+}
+
+test "any saved game is refused, or comes back as it says" (route: RouteIndex, saved: SavedGame) {
+  if Game.restore(routes[route], saved) is some(game) { expect game.saved() == saved }
 }
