@@ -1,0 +1,96 @@
+import ./routes { routes }
+
+// Takes these seats, counted from 1, and goes on until someone else is waiting or the ride ends.
+fn play(edit game: Game, seats: [Size]) {
+  for seat in seats {
+    game.choose_seat(seat - 1)
+    game.skip_reshuffle()
+    while game.ride.phase() is :settled {
+      game.drive_on()
+      game.skip_reshuffle()
+    }
+  }
+}
+
+// Sunny Side and Musical Chairs are won, and the second is chosen. Last Bus Home was restarted.
+fn played_app() -> App {
+  var app = App { ..App.new(), selected: 2 }
+  play(edit app.games[0], [1, 2, 3])
+  play(edit app.games[2], [1, 2, 3])
+  play(edit app.games[9], [5, 6, 3, 7])
+  app.games[9].restart()
+  app
+}
+
+fn opened_in(version: [Route]) -> App {
+  Save.decode(Save.of(played_app()).encode())?.restore(version) else panic("it didn't open")
+}
+
+// A save couldn't tell two such routes apart.
+test "no two routes have the same title" {
+  expect Set.of(routes.map(route => route.title)).size == routes.size
+}
+
+test "every game comes back, on the menu, with the route that was chosen" {
+  expect opened_in(routes) == played_app()
+  expect Save.of(App { ..played_app(), page: :riding, shows_rules: true }) == Save.of(played_app())
+}
+
+test "a route starts afresh if its title, seats, stops or tickets differ, and the others are kept" {
+  was = routes[0]
+  var version = copy routes
+  version[0] = each(
+    Route { ..was, title: "Shady Side" },
+    Route { ..was, seat_count: 5 },
+    Route { ..was, stops: was.stops + ["Beach"] },
+    Route { ..was, tickets: was.tickets[..2] },
+    Route { ..was, tickets: was.tickets.reversed() },
+    Route { ..was, tickets: was.tickets.map(ticket => Ticket { ..ticket, ends: :gloom }) },
+  )
+  app = opened_in(version)
+  expect app.games[0] == Game.new(version[0]) and app.games[1..] == played_app().games[1..]
+}
+
+test "a new tip, stop name or place in the menu loses nothing" {
+  version = routes.reversed().map(route => Route {
+    ..route,
+    tip: "Mind the gap.",
+    stops: route.stops.map(stop => "New {stop}"),
+  })
+
+  app = opened_in(version)
+  expect app.selected == 7 and app.games.map(game => game.ride.route) == version
+  expect app.games.reversed().map(game => game.saved())
+    == played_app().games.map(game => game.saved())
+}
+
+test "a new route starts afresh, one that's gone is dropped, and then the first is chosen" {
+  added = Route { ..routes[2], title: "Musical Statues" }
+  app = opened_in([routes[9], added, routes[0]])
+  expect app.games == [played_app().games[9], Game.new(added), played_app().games[0]]
+  expect app.selected == 0
+}
+
+test "the chosen route stays chosen when it starts afresh" {
+  app = opened_in([routes[0], Route { ..routes[2], seat_count: 5 }])
+  expect app.selected == 1 and not app.games[1].was_won
+}
+
+test "a save that's cut short, added to or changed in any bit isn't read" {
+  contents = Save.of(played_app()).encode()
+  expect Save.decode(contents + [0]) is none
+  for at in 0..contents.size {
+    expect Save.decode(contents[..at]) is none
+    for bit in 0..8 {
+      var changed = copy contents
+      changed[at] ^= u8(1 << bit)
+      expect Save.decode(changed) is none
+    }
+  }
+}
+
+test "no bytes crash the game, even with the right checksum" (changes: List<(u16, u8)>) {
+  var body = bytes.encode(Save.of(played_app()))
+  for (at, byte) in changes.first_items(3) { body[at % body.size] = byte }
+  _ = Save.decode(concat([crc.crc32(0, body).be_bytes(), body]))?.restore(routes)
+}
