@@ -1,0 +1,115 @@
+// The file that holds the save, which one running copy has to itself.
+//
+// The lock is on the save itself, so it holds under any name for the file, and nothing is left
+// beside it. A copy takes a file by locking it exclusively, and then holds it by a shared lock.
+// That lets it lock each new save while that's still a draft, and then again under its real name,
+// with no moment in which another copy could take it.
+import file_changes
+import file_details
+import io
+import system
+import ./app { App }
+import ./routes { routes }
+import ./save { Save }
+
+// A save is a few kilobytes. This keeps a huge file from using up the memory.
+const max_bytes = 1 << 20
+
+pub type Problem = damaged | in_use | failed(system.FsError)
+
+pub Problem is Shown {
+  fn text(self) -> LogLine {
+    match self {
+      :damaged => "it's damaged"
+      :in_use => "it's in use by another copy of the game"
+      :failed(reason) => "{reason}"
+    }
+  }
+}
+
+pub type SaveFile { path: Path, held: io.File }
+
+// Takes the save at `name`, which is made if it's missing, and returns the games that are in it.
+pub fn open(name: Path) -> (SaveFile, App) fails Problem {
+  {
+    path = file_details.resolve_link(name)
+    if not io.exists(path) { make(path) }
+    held = take_file(path)
+    app = read_games(held)
+    (SaveFile { path, held }, app)
+  } catch io.Error(e) {
+    fail Problem.failed(e.reason)
+  }
+}
+
+// Replaces the save, whole or not at all.
+pub fn SaveFile.write(edit self, save: Save) fails Problem {
+  {
+    // If the save was removed during play, another copy may have made a new one.
+    if io.exists(@path) and not is_at(@held, @path) { @held = take_file(@path) }
+
+    file_details.with_parent(@path, (folder, name) => {
+      file_changes.with_uncommitted_file_in(folder, name, file_changes.SaveOptions {}, draft => {
+        lock(draft.file, :shared)
+        if Disk.write_at(draft.file, 0, save.encode()) is :failed(e) { fail Problem.failed(e) }
+
+        // A commit that fails may still have given the draft its name.
+        draft.commit() catch e {
+          @held = hold_file(@path)
+          fail e
+        }
+
+        @held = hold_file(@path)
+      })
+    })
+  } catch io.Error(e) {
+    fail Problem.failed(e.reason)
+  }
+}
+
+fn make(path: Path) {
+  io.save_new_private(path, Save.of(App.new()).encode(), wait: 0s) catch e {
+    // Another copy is starting too, and the lock will decide between them.
+    if e.reason is not :exists { fail e }
+  }
+}
+
+fn take_file(path: Path) -> io.File {
+  // This refuses a pipe or a device, which could keep the game waiting, before it's opened.
+  _ = file_details.open_regular_file(path)
+  file = io.open_to_write(path, create: false)
+  lock(file.handle, :exclusive)
+
+  // Another copy has saved since the file was opened, and holds the new one.
+  if not is_at(file, path) { fail Problem.in_use }
+  lock(file.handle, :shared)
+  file
+}
+
+fn hold_file(path: Path) -> io.File {
+  file = file_details.open_regular_file(path)
+  lock(file.handle, :shared)
+  file
+}
+
+fn lock(file: system.OpenFile, mode: system.Lock) {
+  match Disk.lock(file, 0, 1, mode) {
+    :done => {}
+    :failed(:busy) => fail Problem.in_use
+    :failed(reason) => fail Problem.failed(reason)
+  }
+}
+
+fn is_at(file: io.File, path: Path) -> Bool {
+  file_details.metadata(path, follow: true) is some(found)
+    and found.is_same_file(file_details.metadata_of(file))
+}
+
+fn read_games(file: io.File) -> App {
+  contents = file.read_all(max_bytes) catch io.Error { reason: :too_large, .. } {
+    fail Problem.damaged
+  }
+
+  if contents.is_empty() { return App.new() }
+  Save.decode(contents)?.restore(routes) else fail Problem.damaged
+}

@@ -1,0 +1,109 @@
+import system { FakeDisk }
+import ./game { SavedRide }
+
+with Fs, Disk, FileInfo, FileControl = FakeDisk.new()
+
+// Ada, Bo and Cy take these seats of Sunny Side, counted from 0.
+fn seated(seats: [Size]) -> App {
+  var app = App.new()
+  for seat in seats { app.games[0].choose_seat(seat) }
+  app
+}
+
+fn saved_at(path: Path, app: App) -> SaveFile {
+  var file = open(path).0
+  file.write(Save.of(app))
+  file
+}
+
+test "a missing or empty file is a new game, and what's written comes back" {
+  if each(true, false) { Fs.files["save"] = [] }
+  expect open("save").1 == App.new()
+  _ = saved_at("save", seated([0, 1]))
+  expect open("save").1 == seated([0, 1]) and Fs.files.keys() == ["save"]
+}
+
+test "a damaged file is refused, and left as it was" {
+  good = Save.of(seated([0])).encode()
+  var one_seat_for_two = Save.of(App.new())
+  one_seat_for_two.routes[0].game.ride = SavedRide { events: [:seat(0), :seat(0)], cursor: 1 }
+  contents = each(
+    copy "hello".bytes,
+    copy good[..good.size / 2],
+    one_seat_for_two.encode(),
+    List.filled(good.size, u8(0)),
+    good + List.filled(max_bytes, u8(0)),
+  )
+  Fs.files["save"] = contents
+  expect open("save") fails :damaged
+  expect Fs.files == Map.of_pairs([("save", contents)])
+}
+
+test "a save that can't be read or made is refused, and nothing is left behind" {
+  io.make_folders("folder")
+  expect open("folder") fails :failed(:is_folder)
+  expect open("/dev/null") fails :failed(:not_file)
+  expect open("nowhere/save") fails :failed(:missing)
+  Fs.free_bytes = 0
+  expect open("save") fails :failed(:full)
+  expect io.list_names(".") == ["folder"]
+}
+
+test "a save is in use under any name, however often it's written, until it's let go" {
+  file_details.make_symlink("save", "link")
+  var file = open("link").0
+  for seat in 0..3 {
+    expect open("save") fails :in_use
+    expect open("link") fails :in_use
+    file.write(Save.of(seated([seat])))
+  }
+
+  _ = take file
+  expect open("save").1 == seated([2]) and file_details.link_target("link") == "save".bytes
+}
+
+test "whichever call fails in a write, the save is whole, and the next write works" {
+  var file = saved_at("save", seated([0]))
+  Fs.failing_calls = [each(0..60)]
+  file.write(Save.of(seated([0, 1]))) catch _ {}
+  Fs.failing_calls = []
+  expect [seated([0]), seated([0, 1])].any(app => Fs.files["save"] == Save.of(app).encode())
+
+  file.write(Save.of(seated([2])))
+  expect open("save") fails :in_use
+  _ = take file
+  expect open("save").1 == seated([2])
+}
+
+test "whichever change to the disk fails in a write, the save is still in use" {
+  var file = saved_at("save", seated([0]))
+  Fs.failing_changes = [each(0..12)]
+  file.write(Save.of(seated([0, 1]))) catch _ {}
+  Fs.failing_changes = []
+  expect open("save") fails :in_use
+  _ = take file
+}
+
+test "a power cut in mid-save leaves the save before or the save after" {
+  var file = saved_at("save", seated([0])), has_saved = true
+  Disk.power_loss_after = each(0..12)
+  file.write(Save.of(seated([0, 1]))) catch _ { has_saved = false }
+  _ = take file
+  Disk.restart(each(0..10))
+  Disk.power_loss_after = -1
+  (_, app) = open("save")
+  expect app == seated([0, 1]) or (app == seated([0]) and not has_saved)
+}
+
+test "a save that's removed during play is made again, unless another copy has taken its name" {
+  var first = saved_at("save", seated([0]))
+  io.remove("save")
+  first.write(Save.of(seated([1])))
+  expect open("save") fails :in_use
+
+  io.remove("save")
+  second = saved_at("save", seated([2]))
+  expect first.write(Save.of(seated([3]))) fails :in_use
+  _ = take second
+  expect open("save").1 == seated([2])
+}
