@@ -1,0 +1,207 @@
+// These tests run the real main, one sitting after another, on a simulated machine.
+import extra/tui
+import server/scenarios { HostProcess, main_host, read_file_bytes, start_command, wait, write_file }
+import ./app { App }
+import ./game { SavedRide }
+import ./main
+import ./save { Save }
+
+with scenarios
+
+const left = "\x1b[D"
+const right = "\x1b[C"
+const down = "\x1b[B"
+const ctrl_c = "\x03"
+const home_save = "/home/pat/.moods-on-the-bus"
+
+fn at_home(scene: fn()) {
+  scenarios.run(
+    main.main,
+    autostart: false,
+    settings: ["HOME=/home/pat"],
+    files: [("/home/pat/.profile", "")],
+    scene,
+  )
+}
+
+type Sitting { process: HostProcess }
+
+fn sit_down(arguments: Str = "") -> Sitting {
+  process = start_command(arguments, has_terminal: true)
+  wait(50ms)
+  Sitting { process }
+}
+
+fn Sitting.screen(self) -> Text {
+  var pane = tui.Pane.new(80, 24, 0)
+  _ = pane.push(@process.terminal_output().bytes)
+  pane.frame(0).text()
+}
+
+// Types the keys, and returns what's then on the screen.
+fn Sitting.press(self, keys: Str) -> Text {
+  @process.type_text(keys)
+  wait(10ms)
+  @screen()
+}
+
+// Types the keys, the last of which leaves the game, and returns the exit code.
+fn Sitting.leave_by(self, keys: Str) -> Int? {
+  @process.type_text(keys)
+  @process.wait_for_exit(10s)
+}
+
+// The keys that go from the first route in the menu to riding this one.
+fn to_route(number: Size) -> Text { down.repeat(number - 1) + "\r" }
+
+// Who is in each seat, such as "Ada Gloom". Whoever is waiting is drawn at the cursor, as "Cy ▲".
+fn seats(screen: Str) -> List<Text> {
+  rows = screen.lines().map(line => line.char_list())
+  top = rows.find_where(row => row.has('╭') and row.has('┬')) else panic("no bus in {screen}")
+  first = (rows[top].find('┬') else panic("no cab")) + 1
+  List.filled_by(rows[top].count(cell => cell == '┬'), seat => {
+    window = [0, 2, 5].map(row => {
+      text = rows[top + row][first + 8 * seat..][..7].map(cell => "{cell}").join("")
+      "{text.replace("─", "").trim()}"
+    })
+
+    is_cursor = screen.contains("Which seat?") and window[2].contains("▲")
+    "{"{window[0]} {if is_cursor { "▲" } else { window[1] }}".trim()}"
+  })
+}
+
+fn menu_line(screen: Str, title: Str) -> Text {
+  screen.lines().first_where(line => line.contains(title)) else panic("no {title} in {screen}")
+}
+
+// Starts the game, which has to refuse, and returns its one line.
+fn refusal(arguments: Str = "") -> Text {
+  sitting = sit_down(arguments)
+  expect sitting.process.wait_for_exit(1s) == 1
+  [line] = sitting.process.terminal_output().lines() else panic("it isn't one line")
+  expect line.contains("--no-save plays without it")
+  copy line
+}
+
+test "a win comes back, and stays when its ride is undone" {
+  at_home(() => {
+    expect sit_down().leave_by("\r123\r\rq") == 0
+
+    second = sit_down()
+    expect menu_line(second.screen(), "Sunny Side").contains("✓ won")
+    expect second.screen().contains("Routes won: 1 of 10")
+    expect second.press("\r").contains("Ding ding!") and second.leave_by("uq") == 0
+
+    third = sit_down()
+    expect menu_line(third.screen(), "Sunny Side").contains("✓ won")
+    expect seats(third.press("\r")) == ["Ada Gloom", "Bo Gloom", "Cy ▲", ""]
+  })
+}
+
+test "--no-save, or --save and a new file, is a new game that leaves the first save alone" {
+  at_home(() => {
+    expect sit_down().leave_by("\r123\r\rq") == 0
+    before = read_file_bytes(home_save)
+    arguments = each("--no-save", "--save other")
+    sitting = sit_down(arguments)
+    expect sitting.screen().contains("Routes won: 0 of 10")
+    expect sitting.leave_by("{to_route(2)}1q") == 0
+    expect before is not none and read_file_bytes(home_save) == before
+    expect sit_down(arguments).screen().contains("started") == (arguments != "--no-save")
+  })
+}
+
+test "after Ctrl-C, an unfinished reshuffle comes back paused, and steps both ways" {
+  at_home(() => {
+    expect sit_down().leave_by("{to_route(3)}12{right} {ctrl_c}") == 130
+
+    sitting = sit_down()
+    expect menu_line(sitting.screen(), "Musical Chairs").contains("started")
+    paused = sitting.press("\r")
+    expect paused.contains("Paused") and paused.contains("rattled by Bo's Temper")
+    expect seats(paused) == ["Ada Worry", "Bo Temper", "", ""]
+    wait(5s)
+    expect sitting.screen() == paused
+    expect seats(sitting.press(left))[0] == "Ada Cheer"
+    settled = sitting.press("{right}{right}")
+    expect seats(settled)[3] == "Ada Worry" and settled.contains("All settled")
+  })
+}
+
+test "a restart can still be undone two sittings later, and so can the seats behind it" {
+  at_home(() => {
+    expect sit_down().leave_by("{to_route(3)}12\r\r3\r\rrq") == 0
+    expect sit_down().leave_by("q") == 0
+
+    sitting = sit_down()
+    restarted = sitting.press("\r")
+    expect seats(restarted) == ["Ada ▲", "", "", ""] and restarted.contains("u undo restart")
+    expect sitting.press("u").contains("Ding ding!")
+    expect sitting.press("u").contains("At Bandstand")
+    expect seats(sitting.screen())[2..] == ["Cy ▲", "Ada Worry"]
+    expect sitting.press("u").contains("At Depot")
+    expect seats(sitting.screen()) == ["Ada Cheer", "Bo ▲", "", ""]
+  })
+}
+
+test "the game is saved when it's asked to stop, or its terminal is closed" {
+  at_home(() => {
+    first = sit_down()
+    _ = first.press("\r1")
+    before = first.press("2")
+    first.process.signal(each(:term, :hup, :int))
+    expect first.process.wait_for_exit(1s) is not none
+    expect sit_down().press("\r") == before
+  })
+}
+
+test "a damaged save stops the game from starting, and isn't changed" {
+  at_home(() => {
+    expect sit_down().leave_by("{to_route(10)}563\r\r7q") == 0
+    good = read_file_bytes(home_save) else panic("it wasn't saved")
+    var one_seat_for_two = Save.of(App.new())
+    one_seat_for_two.routes[0].game.ride = SavedRide { events: [:seat(0), :seat(0)], cursor: 1 }
+    for contents in [copy "hello".bytes, copy good[..good.size / 2], one_seat_for_two.encode()] {
+      write_file(home_save, contents)
+      expect refusal().contains("{home_save}: it's damaged")
+      expect read_file_bytes(home_save) == contents
+    }
+
+    write_file(home_save, "")
+    expect sit_down().screen().contains("Routes won: 0 of 10")
+  })
+}
+
+test "a save in a folder that isn't there is refused, and no folder is made" {
+  at_home(() => {
+    expect refusal("--save nowhere/save").contains("nowhere/save: no such file or folder")
+    expect not main_host().edit_disk(disk => disk.is_folder("nowhere"))
+  })
+}
+
+test "with no home folder, the game needs one of the options" {
+  scenarios.run(main.main, autostart: false, () => {
+    expect refusal().contains("no home folder")
+    expect sit_down(each("--no-save", "--save mine")).leave_by("q") == 0
+  })
+}
+
+test "--help explains both options, and giving both is a usage error" {
+  at_home(() => {
+    help = scenarios.run_command("--help").stdout
+    expect ["--save FILE", "--no-save", ".moods-on-the-bus"].all(words => help.contains(words))
+    expect scenarios.run_command("--save mine --no-save").exit_code == 2
+    expect read_file_bytes("mine") is none
+  })
+}
+
+test "a second copy is refused, unless it plays with no save" {
+  at_home(() => {
+    first = sit_down()
+    _ = first.press("\r1")
+    expect refusal().contains("{home_save}: it's in use")
+    expect sit_down("--no-save").press("\r4").contains("Bo boards")
+    expect first.leave_by("2q") == 0
+    expect seats(sit_down().press("\r")) == ["Ada Gloom", "Bo Gloom", "Cy ▲", ""]
+  })
+}
