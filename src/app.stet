@@ -11,6 +11,8 @@ pub data App {
   selected: Size = 0,
   // A ride that's left for the menu is kept as it was.
   games: List<Game>,
+  // Whether the last try at saving failed.
+  is_save_failing: Bool = false,
 }
 
 pub fn App.new() -> App { App { games: routes.map(route => Game.new(route)) } }

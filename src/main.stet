@@ -8,8 +8,9 @@ import settings
 import terminal
 import extra/term_ui as ui
 import ./app { App }
+import ./autosave { Autosave }
 import ./save { Save }
-import ./save_file
+import ./save_file { SaveFile }
 import ./view
 
 // Moods on the Bus, a seating puzzle.
@@ -26,15 +27,27 @@ Options is cli.Cli { save as "--save FILE" }
 // How long the program has to finish after a signal such as SIGTERM.
 const time_to_stop = 5s
 
-// Takes over the terminal, runs the view until it ends, and then puts the terminal back.
-fn run_on_screen(edit app: App) -> ui.Ending {
-  (ending, received) = terminal.full_screen(time_to_stop, screen => with ScreenIo = screen.io() {
+fn run_view(take app: App, screen: terminal.Screen) -> ui.Ending {
+  with ScreenIo = screen.io() {
     // Without the mouse, the terminal can still select text.
     ui.run(
       edit app,
-      ui.Options { uses_mouse: false },
-      (edit draft, edit provider) => with ui.View = edit provider { view.show(edit draft) },
+      ui.Options { uses_mouse: false, redraw_on: autosave.tried },
+      (edit draft, edit provider) => with ui.View = edit provider {
+        draft.is_save_failing = Autosave.problem() is not none
+        view.show(edit draft)
+        Autosave.offer(Save.of(draft))
+      },
     )
+  }
+}
+
+// Takes over the terminal, runs the view until it ends, and then puts the terminal back. The last
+// save comes before that, so that a second Ctrl-C can't cut it short.
+fn run_on_screen(app: App, take file: SaveFile?) -> ui.Ending {
+  (ending, received) = terminal.full_screen(time_to_stop, screen => {
+    edit held = file else return run_view(app, screen)
+    autosave.during(edit held, () => run_view(app, screen))
   })
 
   // If a signal stopped the program, it exits by that signal once main has returned.
@@ -43,36 +56,32 @@ fn run_on_screen(edit app: App) -> ui.Ending {
 }
 
 // Returns the exit code.
-fn play(edit app: App) -> u8 {
-  ending = run_on_screen(edit app) catch e {
-    return io.report(1, "moods: can't use the terminal: {e}")
-  }
+fn play(app: App, take file: SaveFile?) -> u8 {
+  with Autosave = autosave.Progress.new(Save.of(app)) {
+    ending = some(run_on_screen(app, file)) catch e {
+      Log.line("moods: can't use the terminal: {e}")
+      none
+    }
 
-  match ending {
-    :quit => 0
-    :interrupted => 130  // as a shell reports Ctrl-C
+    if Autosave.problem() is some(problem) { Log.line("moods: your game is not saved: {problem}") }
+    match ending {
+      some(:quit) => if Autosave.problem() is none { 0 } else { 1 }
+      some(:interrupted) => 130  // as a shell reports Ctrl-C
+      none => 1
+    }
   }
 }
 
 fn play_saved(path: Path) -> u8 {
-  var (file, app) = save_file.open(path) catch e { return refuse("can't use {path}: {e}") }
-  exit_code = play(edit app)
-  file.write(Save.of(app)) catch e {
-    return io.report(if exit_code == 0 { 1 } else { exit_code }, "moods: not saved to {path}: {e}")
-  }
-
-  exit_code
+  (file, app) = save_file.open(path) catch e { return refuse("can't use {path}: {e}") }
+  play(app, file)
 }
 
 fn refuse(reason: LogLine) -> u8 { io.report(1, "moods: {reason}; --no-save plays without it") }
 
 fn main() -> u8 {
   options = cli.read<Options>("moods") catch e { return cli.report(e) }
-  if options.no_save {
-    var app = App.new()
-    return play(edit app)
-  }
-
+  if options.no_save { return play(App.new(), none) }
   if options.save is some(file) { return play_saved(file.path()) }
   in_home = settings.path("HOME/.moods-on-the-bus") catch _ { none }
   play_saved(in_home else return refuse("there's no home folder to keep the save in"))

@@ -51,6 +51,16 @@ test "a route starts afresh if its title, seats, stops or tickets differ, and th
   expect app.games[0] == Game.new(version[0]) and app.games[1..] == played_app().games[1..]
 }
 
+test "in a version that changes Sunny Side and moves Musical Chairs, just the second stays won" {
+  var sunny_side = copy routes[0]
+  sunny_side.tickets[0].starts = :cheer
+  sunny_side.tickets[2].starts = :gloom
+  musical_chairs = Route { ..routes[2], tip: "Mind the gap." }
+  app = opened_in([sunny_side, routes[1]] + routes[3..] + [musical_chairs])
+  expect app.games[0] == Game.new(sunny_side)
+  expect app.selected == 9 and app.games[9].was_won and app.games[9].ride.is_won()
+}
+
 test "a new tip, stop name or place in the menu loses nothing" {
   version = routes.reversed().map(route => Route {
     ..route,

@@ -69,8 +69,8 @@ pub fn SaveFile.write(edit self, save: Save) fails Problem {
 
 fn make(path: Path) {
   io.save_new_private(path, Save.of(App.new()).encode(), wait: 0s) catch e {
-    // Another copy is starting too, and the lock will decide between them.
-    if e.reason is not :exists { fail e }
+    // If another copy is starting too, and got there first, the save is that one's.
+    fail if e.reason is :exists | :busy { Problem.in_use } else { Problem.failed(e.reason) }
   }
 }
 

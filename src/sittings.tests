@@ -1,6 +1,11 @@
 // These tests run the real main, one sitting after another, on a simulated machine.
+import sim
+import tasks
 import extra/tui
-import server/scenarios { HostProcess, main_host, read_file_bytes, start_command, wait, write_file }
+import server/scenarios {
+  HostProcess, main_host, power_loss, read_file_bytes, set_disk_fault, start_command, wait,
+  write_file,
+}
 import ./app { App }
 import ./game { SavedRide }
 import ./main
@@ -41,7 +46,7 @@ fn Sitting.screen(self) -> Text {
 // Types the keys, and returns what's then on the screen.
 fn Sitting.press(self, keys: Str) -> Text {
   @process.type_text(keys)
-  wait(10ms)
+  wait(20ms)  // A frame takes 16 ms, and word of a save comes in the next.
   @screen()
 }
 
@@ -204,4 +209,132 @@ test "a second copy is refused, unless it plays with no save" {
     expect first.leave_by("2q") == 0
     expect seats(sit_down().press("\r")) == ["Ada Gloom", "Bo Gloom", "Cy ▲", ""]
   })
+}
+
+test "a kill or a power cut a second after a change loses nothing, and the hint doesn't come back" {
+  at_home(() => {
+    first = sit_down()
+    expect first.press("{to_route(10)}563\r\r7h").contains("Hint")
+    wait(1s)
+    if each(true, false) { first.process.signal(:kill) } else { power_loss() }
+    wait(10ms)
+
+    sitting = sit_down()
+    screen = sitting.press("\r")
+    expect screen.contains("At Hospital") and screen.contains("Eve boards")
+    expect seats(screen) == ["Eve ▲", "", "", "", "", "Bo Worry", "Dev Gloom", "Ada Temper"]
+    expect sitting.press("5\r\r13\r\r3\r\r").contains("Ding ding!")
+  })
+}
+
+test "the steps of a reshuffle that plays by itself are saved too" {
+  at_home(() => {
+    first = sit_down()
+    _ = first.press("\r123")
+    wait(2500ms)
+    first.process.signal(:kill)
+    wait(10ms)
+    expect seats(sit_down().press("\r")) == ["Ada Gloom", "Bo Cheer", "Cy Cheer", ""]
+  })
+}
+
+test "a change is saved within a second, though a key is then held down" {
+  at_home(() => {
+    first = sit_down()
+    _ = first.press("\r12")
+    for _ in 0..25 {
+      _ = first.press("3")
+      _ = first.press("u")
+    }
+
+    first.process.signal(:kill)
+    wait(10ms)
+    expect seats(sit_down().press("\r"))[..2] == ["Ada Gloom", "Bo Gloom"]
+  })
+}
+
+// Ada's seat is saved, and then the disk fills, so that Bo's isn't.
+fn with_full_disk() -> Sitting {
+  sitting = sit_down()
+  _ = sitting.press("\r1")
+  wait(1s)
+  set_disk_fault(:full)
+  expect not sitting.screen().contains("Not saved")
+  screen = sitting.press("2")
+  expect seats(screen)[1] == "Bo Gloom" and screen.contains("Not saved")
+  sitting
+}
+
+test "if the last try fails too, it says so on the normal screen, and the last good save stays" {
+  at_home(() => {
+    sitting = with_full_disk()
+    expect sitting.press("m").contains("Not saved")
+    (key, exit_code) = each(("q", 1), (ctrl_c, 130))
+    expect sitting.leave_by(key) == exit_code
+    expect sitting.screen().trim() == "moods: your game is not saved: the disk is full"
+
+    set_disk_fault(:ok)
+    expect seats(sit_down().press("\r")) == ["Ada Gloom", "Bo ▲", "", ""]
+  })
+}
+
+test "once the disk is freed, the next change is saved, and the warning goes" {
+  at_home(() => {
+    sitting = with_full_disk()
+    set_disk_fault(:ok)
+    wait(1s)
+    expect sitting.screen().contains("Not saved")
+    expect not sitting.press(right).contains("Not saved") and sitting.leave_by("q") == 0
+    expect seats(sit_down().press("\r")) == ["Ada Gloom", "Bo Gloom", "", "Cy ▲"]
+  })
+}
+
+test "leaving tries again, even with no new change" {
+  at_home(() => {
+    sitting = with_full_disk()
+    set_disk_fault(:ok)
+    expect sitting.leave_by("q") == 0
+    expect seats(sit_down().press("\r")) == ["Ada Gloom", "Bo Gloom", "Cy ▲", ""]
+  })
+}
+
+test "a full disk doesn't matter if there's nothing new to save" {
+  at_home(() => {
+    expect sit_down().leave_by("\r1q") == 0
+    set_disk_fault(:full, optional: true)
+    expect sit_down().leave_by("\r?\rmq") == 0
+  })
+}
+
+test "whatever fails during play, the save opens, and holds the game as it was at some moment" {
+  set_time_limit(120s)
+  at_home(() => {
+    sitting = sit_down()
+    _ = sitting.press("\r1")
+    wait(1s)
+    simulate(() => {
+      _ = sitting.press("2")
+      _ = sitting.leave_by("{right}q")
+    })
+
+    has_saved = sitting.process.exit_code() == 0
+    power_loss()
+    found = seats(sit_down().press("\r"))
+    expect found == ["Ada Gloom", "Bo Gloom", "", "Cy ▲"]
+      or (not has_saved
+        and found is ["Ada Gloom", "Bo ▲", "", ""] | ["Ada Gloom", "Bo Gloom", "Cy ▲", ""])
+  })
+}
+
+test "of copies that start together just one plays, and none gets in while it saves" {
+  set_time_limit(120s)
+  at_home(() => simulate(only: [], () => {
+    sim.set_max_delay(1ms)  // Otherwise a copy may still be starting a second later.
+    copies = tasks.map_index(3, _ => start_command("", has_terminal: true))
+    wait(1s)
+    [playing] = copies.filter(process => process.exit_code() is none) else panic("not just one")
+    playing.type_text("\r1")
+    expect refusal().contains("in use")
+    expect copies.count(process => process.terminal_output().contains("in use")) == 2
+  }))
 }

@@ -17,6 +17,8 @@ const max_rows = 36
 // Long enough to read one step's reason.
 const step_time = 1400ms
 
+const not_saved = "Not saved"
+
 // This runs again after every key or timer, so change the state only inside a handler, such as
 // `if ui.is_pressed(…)` or `if ui.every(…)`.
 pub fn show(edit app: App) {
@@ -49,7 +51,7 @@ fn page(edit app: App) {
   match app.page {
     :menu => menu(edit app)
     :riding => {
-      ride_screen(edit app.games[app.selected])
+      ride_screen(edit app.games[app.selected], app.is_save_failing)
       if app.games[app.selected].ride.is_won() and is_confirmed() { app.next_route() }
       if ui.is_pressed(:char('m')) or ui.is_pressed(:escape) { app.page = :menu }
     }
@@ -79,6 +81,7 @@ fn menu(edit app: App) {
     })
   })
 
+  if app.is_save_failing { ui.label(not_saved, style: bad, align: :center) }
   ui.label(app.games[app.selected].ride.route.tip, style: muted, align: :center)
   won = app.games.count(game => game.was_won)
   if won == app.games.size {
@@ -119,7 +122,7 @@ fn rules_page(edit app: App) {
   }
 }
 
-fn ride_screen(edit game: Game) {
+fn ride_screen(edit game: Game, is_save_failing: Bool) {
   ui.column(() => {
     ui.styled_text(
       [
@@ -143,7 +146,7 @@ fn ride_screen(edit game: Game) {
     height: :fixed(scene.table_rows),
     (edit frame) => scene.draw_table(edit frame, game.ride.bus.steps.last()),
   )
-  stop_log(game.ride)
+  stop_log(game.ride, is_save_failing)
   ui.column(() => {
     if game.notice is some(notice) {
       ui.label(" {notice_in_words(notice)}", style: strong)
@@ -155,7 +158,7 @@ fn ride_screen(edit game: Game) {
   })
 }
 
-fn stop_log(ride: Ride) {
+fn stop_log(ride: Ride, is_save_failing: Bool) {
   lines = story.lines(ride)
   ui.with_size((_, rows) => ui.column(height: :fill, () => {
     var title = "At {ride.route.stops[ride.stop]}"
@@ -164,7 +167,14 @@ fn stop_log(ride: Ride) {
       title.add(" (↑↓ for {hidden.with_noun("more line", "more lines")})")
     }
 
-    ui.canvas(height: :fixed(1), (edit frame) => scene.draw_heading(edit frame, title))
+    ui.canvas(height: :fixed(1), (edit frame) => {
+      scene.draw_heading(edit frame, title)
+
+      // A small window has no row to spare, but the end of this one is always free.
+      if is_save_failing {
+        frame.put(frame.columns - not_saved.size - 2, 0, " {not_saved} ", bad)
+      }
+    })
 
     // A new line or a new height makes this a new list, which starts at its end.
     name = "log {ride.stop} {lines.size} {rows}"

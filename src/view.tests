@@ -419,6 +419,18 @@ test "the menu and the ride show the whole tip for Seaside Special and Wedding P
   expect player.screen().contains(tip) and player.press("m").contains(tip)
 }
 
+// The screen's words, without the lines that are drawn across it.
+fn words_on(screen: Str) -> List<Text> { screen.replace("─", " ").words().map(word => copy word) }
+
+test "the menu and the ride say when the game isn't saved, and that hides nothing" {
+  var player = on_route(10)
+  screen = player.press(each("m", "", "9", "123", "{to_crowded_stop}\r", "132\r\r81\r\r76\r"))
+  player.app.is_save_failing = true
+  warned = player.screen()
+  expect warned.contains("Not saved") and not screen.contains("Not saved")
+  expect words_on(warned.replace("Not saved", "")) == words_on(screen)
+}
+
 type RouteNumber = Int where 1 <= it <= 10
 
 test "no keys crash the game or push text off the screen" (route: RouteNumber, choices: List<u8>) {
