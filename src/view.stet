@@ -1,4 +1,5 @@
 // What the screen shows, and what each key does.
+import cores
 import extra/term_ui as ui
 import extra/tui { Run, Style }
 import ./app { App }
@@ -266,10 +267,22 @@ fn seating_keys(edit game: Game) {
   if ui.is_pressed(:left) { game.move_cursor(-1) }
   if ui.is_pressed(:right) { game.move_cursor(1) }
   if is_confirmed() { game.choose_seat(game.cursor) }
-  if ui.is_pressed(:char('h')) { game.hint() }
+  if ui.is_pressed(:char('h')) { show_hint(edit game) }
   for seat, digit in "123456789".char_list() {
     if ui.is_pressed(:char(digit)) { game.choose_seat(seat) }
   }
+}
+
+// The search runs on another thread, since on this one it would hold up saving. It's dropped if the
+// program is asked to stop.
+fn show_hint(edit game: Game) {
+  hinted = cores.compute(() => {
+    var searching = copy game
+    searching.hint()
+    searching
+  })
+
+  game = hinted else return
 }
 
 fn phase_keys(game: Game) -> Text {

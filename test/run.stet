@@ -15,7 +15,8 @@ fn wait_for(terminal: net.Conn, edit screen: tui.Pane, text: Str) {
   }
 }
 
-fn main() {
+// Starts the game, and lets `play` type into it.
+fn sit_down<E>(play: fn(exec.Child, net.Conn) fails E) {
   program = settings.program("PROGRAM") else panic("PROGRAM isn't set")
   options = exec.Start {
     input: :terminal,
@@ -29,6 +30,18 @@ fn main() {
 
   :started(child) = exec.start(program, options) else panic("it didn't start")
   terminal = Exec.stream(child, :input) else panic("it has no terminal")
+  play(child, terminal)
+}
+
+fn quit(child: exec.Child, terminal: net.Conn) {
+  terminal.add("q".bytes)
+
+  // Read to the end, since it can't end while the terminal's buffer is full.
+  while tasks.limit_waits(10s, () => terminal.next()) is not none {}
+  if not exec.wait_for_end(child) is :exited(0) { panic("it didn't end cleanly") }
+}
+
+fn play_first_sitting(child: exec.Child, terminal: net.Conn) {
   var screen = tui.Pane.new(80, 24, 0)
   wait_for(terminal, edit screen, "Routes won")
   terminal.add("\r".bytes)
@@ -59,9 +72,32 @@ fn main() {
   wait_for(terminal, edit screen, "u undo restart")
   terminal.add("u".bytes)
   wait_for(terminal, edit screen, "Ding ding!")
-  terminal.add("q".bytes)
+  quit(child, terminal)
+}
 
-  // Read to the end, since it can't end while the terminal's buffer is full.
-  while tasks.limit_waits(10s, () => terminal.next()) is not none {}
-  if not exec.wait_for_end(child) is :exited(0) { panic("it didn't end cleanly") }
+// The longest ride comes back. Then the game is killed while it has seconds of hints to search for.
+fn get_killed(child: exec.Child, terminal: net.Conn) {
+  var screen = tui.Pane.new(80, 24, 0)
+  wait_for(terminal, edit screen, "Routes won: 1 of 10")
+  terminal.add("\r".bytes)
+  wait_for(terminal, edit screen, "Ding ding!")
+  terminal.add("r".bytes)
+  wait_for(terminal, edit screen, "Ada boards")
+  terminal.add("12{"h\x1b[C".repeat(20)}".bytes)
+  _ = tasks.sleep(1s)
+  _ = exec.stop(child, :kill, 0s)
+}
+
+fn come_back(child: exec.Child, terminal: net.Conn) {
+  var screen = tui.Pane.new(80, 24, 0)
+  wait_for(terminal, edit screen, "Routes won: 1 of 10")
+  terminal.add("\r".bytes)
+  wait_for(terminal, edit screen, "Cy boards")
+  quit(child, terminal)
+}
+
+fn main() {
+  sit_down(play_first_sitting)
+  sit_down(get_killed)
+  sit_down(come_back)
 }
