@@ -17,7 +17,6 @@ data OldRide { ride: Ride, cursor: Size, past: List<Ride> }
 
 pub type Game {
   pub readonly ride: Ride,
-  // While someone is waiting, this is a free seat.
   pub readonly cursor: Size = 0,
   pub readonly notice: Notice? = none,
   // While this is true, the reshuffle waits for the player to take each step.
@@ -37,7 +36,11 @@ pub type Game {
     leads_to(kept.past, kept.ride) and kept.ride.route == @ride.route
   }
 
-  // It's kept, untouched, for just as long as nobody has been seated.
+  // The cursor is on a seat, and while someone is waiting, on a free one.
+  claim can_have_cursor(@ride, @cursor)
+  claim if @before_restart is some(kept) { can_have_cursor(kept.ride, kept.cursor) }
+
+  // The old ride is kept, untouched, for just as long as nobody has been seated.
   claim if @before_restart is some(kept) { @ride.boarded == 0 and kept.ride.boarded > 0 }
   claim every method {
     if (old @before_restart) is not none and @ride.boarded == 0 {
@@ -102,8 +105,8 @@ pub fn Game.choose_seat(edit self, seat: Size) {
   @notice = none
   @before_restart = none
   @past.push(before)
-  @cursor = seat
-  @refresh()
+  @cursor = cursor_near(@ride, seat)
+  @is_paused = false
 }
 
 pub fn Game.step(edit self) {
@@ -171,7 +174,8 @@ pub fn Game.drive_on(edit self) {
   @past.push(@ride)
   @ride.drive_on()
   if @ride.is_won() { @was_won = true }
-  @refresh()
+  @cursor = cursor_near(@ride, @cursor)
+  @is_paused = false
 }
 
 pub fn Game.can_undo_restart(self) -> Bool { @before_restart is not none }
@@ -211,7 +215,7 @@ pub fn Game.undo(edit self) {
   @notice = none
   @ride = @past[index]
   @past.truncate(index)
-  @refresh()
+  @is_paused = false
 }
 
 pub fn Game.restart(edit self) {
@@ -269,6 +273,11 @@ spec fn leads_to(past: [Ride], ride: Ride) -> Bool {
     and every earlier in past { earlier.route == ride.route }
 }
 
+spec fn can_have_cursor(ride: Ride, cursor: Size) -> Bool {
+  cursor < ride.bus.seats.size
+    and if ride.is_anyone_waiting() { ride.bus.seats[cursor] is none } else { true }
+}
+
 spec fn is_true(notice: Notice, ride: Ride, cursor: Size, past: [Ride]) -> Bool {
   seats = ride.bus.seats
   match notice {
@@ -291,19 +300,18 @@ spec fn is_last_chance(past: [Ride], index: Int) -> Bool {
   }
 }
 
-// Ends any pause, and takes the cursor to the nearest free seat.
-fn Game.refresh(edit self) {
-  proved require @notice is none
+// Where the cursor goes from `seat`, which is to the nearest free one if someone is waiting.
+fn cursor_near(ride: Ride, seat: Size) -> Size {
+  claim if seat < ride.bus.seats.size { can_have_cursor(ride, result) }
 
-  @is_paused = false
-  if @ride.phase() is not :seating(_) { return }
+  if ride.phase() is not :seating(_) { return seat }
   var free_seats = List<Size>()
-  for seat in 0..@ride.bus.seats.size {
-    if @ride.bus.is_free(seat) { free_seats.push(seat) }
+  for other in 0..ride.bus.seats.size {
+    if ride.bus.is_free(other) { free_seats.push(other) }
   }
 
-  nearest = free_seats.min_by(seat => (seat - @cursor).abs())
-  @cursor = nearest else panic("every route has a seat for everyone aboard")
+  nearest = free_seats.min_by(free => (free - seat).abs())
+  nearest else panic("every route has a seat for everyone aboard")
 }
 
 // If nobody boards between one ride and the next, from `past[from]` on, nobody has boarded since.

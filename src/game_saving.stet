@@ -9,6 +9,8 @@ pub data SavedRide { events: List<Event>, cursor: Size }
 pub data SavedGame { ride: SavedRide, before_restart: SavedRide?, was_won: Bool }
 
 pub fn Game.saved(self) -> SavedGame {
+  claim @is_saved_as(result)
+
   SavedGame {
     ride: record(@past, @ride, @cursor),
     before_restart: @before_restart.map(kept => record(kept.past, kept.ride, kept.cursor)),
@@ -18,6 +20,23 @@ pub fn Game.saved(self) -> SavedGame {
 
 // Returns none if no game on this route could have been saved so.
 pub fn Game.restore(route: Route, saved: SavedGame) -> Game? {
+  // Like any Game, what comes back has come from its route's start by the rules.
+  claim if result is some(game) { game.ride.route == route and game.is_saved_as(saved) }
+
+  // No game is refused, and none comes back changed.
+  claim every left: Game {
+    if left.ride.route == route and left.is_saved_as(saved) {
+      result is some(game) and game.is_back_from(left)
+    }
+  }
+
+  prove every left: Game {
+    if left.ride.route == route and left.is_saved_as(saved) {
+      now = OldRide { ride: left.ride, cursor: left.cursor, past: left.past }
+      is_sound(now) and is_ride_saved_as(now, saved.ride)
+    }
+  }
+
   OldRide { ride, cursor, past } = try replay(route, saved.ride)
   if ride.is_won() and not saved.was_won { return none }
 
@@ -34,6 +53,10 @@ pub fn Game.restore(route: Route, saved: SavedGame) -> Game? {
 }
 
 fn record(past: [Ride], ride: Ride, cursor: Size) -> SavedRide {
+  proved require leads_to(past, ride)
+
+  claim result.cursor == cursor and is_record(result.events, past, ride)
+
   var events = List<Event>()
   for index, before in past {
     events.push(event_between(before, past.get(index + 1) else ride))
@@ -43,6 +66,10 @@ fn record(past: [Ride], ride: Ride, cursor: Size) -> SavedRide {
 }
 
 fn event_between(before: Ride, after: Ride) -> Event {
+  proved require after.comes_after(before)
+
+  claim leads_by(result, before, after)
+
   if after.stop > before.stop { return :drive }
   if after.boarded == before.boarded { return :step }
   :seat(after.bus.seat_of(before.boarded) else panic("that passenger had just sat down"))
@@ -50,8 +77,27 @@ fn event_between(before: Ride, after: Ride) -> Event {
 
 // Returns none if the rules don't allow one of the events, or the cursor couldn't be there.
 fn replay(route: Route, saved: SavedRide) -> OldRide? {
+  claim if result is some(found) {
+    found.ride.route == route and is_sound(found) and is_ride_saved_as(found, saved)
+  }
+
+  claim every left: OldRide {
+    if left.ride.route == route and is_sound(left) and is_ride_saved_as(left, saved) {
+      result == left
+    }
+  }
+
   var ride = Ride.new(route), past = List<Ride>()
-  for event in saved.events {
+  for index, event in saved.events {
+    invariant ride.route == route
+      and leads_to(past, ride)
+      and is_record(saved.events[..index], past, ride)
+    invariant every left: OldRide {
+      if left.ride.route == route and is_sound(left) and is_ride_saved_as(left, saved) {
+        past == left.past[..index] and ride == (left.past.get(index) else left.ride)
+      }
+    }
+
     next = try ride_after(ride, event)
     past.push(ride)
     ride = next
@@ -63,6 +109,11 @@ fn replay(route: Route, saved: SavedRide) -> OldRide? {
 }
 
 fn ride_after(before: Ride, event: Event) -> Ride? {
+  claim if result is some(after) { leads_by(event, before, after) }
+  claim every after: Ride {
+    if leads_by(event, before, after) { result == after }
+  }
+
   var ride = before
   match (event, ride.phase()) {
     (:seat(seat), _) => if not ride.seat_next(seat) { return none }
@@ -72,4 +123,50 @@ fn ride_after(before: Ride, event: Event) -> Ride? {
   }
 
   ride
+}
+
+// Whether this is `left`, with all that could be undone in it. It has no hint or refusal, and an
+// unfinished reshuffle is paused.
+pub spec fn Game.is_back_from(self, left: Game) -> Bool {
+  @ride == left.ride
+    and @cursor == left.cursor
+    and @past == left.past
+    and @before_restart == left.before_restart
+    and @was_won == left.was_won
+    and @notice is none
+    and @is_paused == @ride.is_step_due()
+}
+
+pub spec fn Game.is_saved_as(self, saved: SavedGame) -> Bool {
+  saved.was_won == @was_won
+    and saved.ride.cursor == @cursor
+    and is_record(saved.ride.events, @past, @ride)
+    and if @before_restart is some(kept) {
+      saved.before_restart is some(restarted) and is_ride_saved_as(kept, restarted)
+    } else {
+      saved.before_restart is none
+    }
+}
+
+spec fn is_sound(kept: OldRide) -> Bool {
+  leads_to(kept.past, kept.ride) and can_have_cursor(kept.ride, kept.cursor)
+}
+
+spec fn is_ride_saved_as(kept: OldRide, saved: SavedRide) -> Bool {
+  saved.cursor == kept.cursor and is_record(saved.events, kept.past, kept.ride)
+}
+
+// Whether the events lead from each ride of `past` to the next, and from the last to `ride`.
+spec fn is_record(events: [Event], past: [Ride], ride: Ride) -> Bool {
+  events.size == past.size and every index in 0..past.size {
+    leads_by(events[index], past[index], past.get(index + 1) else ride)
+  }
+}
+
+spec fn leads_by(event: Event, before: Ride, after: Ride) -> Bool {
+  match event {
+    :seat(seat) => after.is_seating_after(before, seat)
+    :step => after.is_step_after(before)
+    :drive => after.is_drive_after(before)
+  }
 }

@@ -14,6 +14,7 @@ pub data Route {
   stops: List<Text>,
   tickets: List<Ticket>,
 }
-  where 1 <= tickets.size <= max_passengers
+  where seat_count > 0
+    and 1 <= tickets.size <= max_passengers
     and tickets.all(ticket => ticket.off < stops.size)
     and every i in 1..tickets.size { tickets[i - 1].on <= tickets[i].on }
