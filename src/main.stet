@@ -27,6 +27,10 @@ Options is cli.Cli { save as "--save FILE" }
 // How long the program has to finish after a signal such as SIGTERM.
 const time_to_stop = 5s
 
+// A file that was refused is never changed, since nothing is saved unless one has been opened.
+claim before SaveFile.write(_, _) { save_file.open returned _ }
+claim never uses files except [save_file.open, SaveFile.write]
+
 fn run_view(take app: App, screen: terminal.Screen) -> ui.Ending {
   with ScreenIo = screen.io() {
     // Without the mouse, the terminal can still select text.

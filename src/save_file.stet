@@ -31,6 +31,10 @@ pub type SaveFile { path: Path, held: io.File }
 
 // Takes the save at `name`, which is made if it's missing, and returns the games that are in it.
 pub fn open(name: Path) -> (SaveFile, App) fails Problem {
+  // Opening never changes a file, so one that's refused stays as it was. It only makes a missing
+  // one.
+  claim never uses files except [files.read, io.save_new_private, io.open_to_write, Disk.lock]
+
   {
     path = file_details.resolve_link(name)
     if not io.exists(path) { make(path) }
@@ -44,6 +48,13 @@ pub fn open(name: Path) -> (SaveFile, App) fails Problem {
 
 // Replaces the save, whole or not at all.
 pub fn SaveFile.write(edit self, save: Save) fails Problem {
+  // Only the draft is written to, and it takes the save's place only once it's whole and locked.
+  claim before file_changes.PendingFile.commit(draft) {
+    Disk.write_at(draft.file, 0, _) returned :done
+  }
+
+  claim if succeeds { file_changes.PendingFile.commit returned _ }
+
   {
     // If the save was removed during play, another copy may have made a new one.
     if io.exists(@path) and not is_at(@held, @path) { @held = take_file(@path) }
