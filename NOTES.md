@@ -44,5 +44,6 @@ None.
 - A save is damaged if it isn't a save, is cut short, has had a byte changed, or holds a ride that the rules can't produce. So is a file of over a megabyte, which no save comes near.
 - A missing save is made as the game starts. A file that the player may not write is refused. A link is followed, and stays a link.
 - If a save fails during play, the last good one stays, and the menu and the ride show "Not saved" until one works. It's tried again on leaving, and at each change to what's saved, which a pause or a change of page isn't.
+- A save that's deleted during play is made again at the next change. If a file that the game would refuse has taken its place, that's left alone, and the game is "Not saved".
 - If the try on leaving fails, that's said on standard error, and q exits with 1. Ctrl-C and signals exit as they otherwise would. If all is saved already, leaving writes nothing.
 - A saved route is known by its title. If its number of seats, number of stops or tickets differ, it starts afresh and isn't won. A new route starts afresh, and one that's gone is dropped. If that was the chosen route, the first is chosen.

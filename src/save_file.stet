@@ -56,8 +56,13 @@ pub fn SaveFile.write(edit self, save: Save) fails Problem {
   claim if succeeds { file_changes.PendingFile.commit returned _ }
 
   {
-    // If the save was removed during play, another copy may have made a new one.
-    if io.exists(@path) and not is_at(@held, @path) { @held = take_file(@path) }
+    // A file that has taken the save's place during play has to pass the same tests as at the
+    // start.
+    if io.exists(@path) and not is_at(@held, @path) {
+      found = take_file(@path)
+      _ = read_games(found)
+      @held = found
+    }
 
     file_details.with_parent(@path, (folder, name) => {
       file_changes.with_uncommitted_file_in(folder, name, file_changes.SaveOptions {}, draft => {

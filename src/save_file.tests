@@ -107,3 +107,14 @@ test "a save that's removed during play is made again, unless another copy has t
   _ = take second
   expect open("save").1 == seated([2])
 }
+
+test "a file that takes the save's place during play is left alone if it would be refused" {
+  var file = saved_at("save", seated([0]))
+  io.save("save", "hello")
+  expect file.write(Save.of(seated([1]))) fails :damaged
+  expect Fs.files["save"] == "hello".bytes
+
+  io.save("save", Save.of(seated([2])).encode())
+  file.write(Save.of(seated([1])))
+  expect Fs.files["save"] == Save.of(seated([1])).encode()
+}
