@@ -30,6 +30,7 @@ pub fn Game.restore(route: Route, saved: SavedGame) -> Game? {
     }
   }
 
+  // This lets `replay`'s claim speak of the ride that was left.
   prove every left: Game {
     if left.ride.route == route and left.is_saved_as(saved) {
       now = OldRide { ride: left.ride, cursor: left.cursor, past: left.past }
@@ -89,9 +90,12 @@ fn replay(route: Route, saved: SavedRide) -> OldRide? {
 
   var ride = Ride.new(route), past = List<Ride>()
   for index, event in saved.events {
+    // The events so far have been played by the rules.
     invariant ride.route == route
       and leads_to(past, ride)
       and is_record(saved.events[..index], past, ride)
+
+    // The rules leave no choice, so this retraces any ride that was saved so.
     invariant every left: OldRide {
       if left.ride.route == route and is_sound(left) and is_ride_saved_as(left, saved) {
         past == left.past[..index] and ride == (left.past.get(index) else left.ride)
