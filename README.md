@@ -40,6 +40,20 @@ Moods change first, and then people move, with the front going first. A mover ta
 | r | Restarts the route, which can be undone until you seat someone |
 | m or Esc, ?, q | Menu, rules, quit |
 
+## Your save
+The game saves as you play, in the file `.moods-on-the-bus` in your home folder. It opens on the menu, with every win and every ride as you left them, and all that you could undo. An unfinished reshuffle comes back paused.
+
+| Option | What it does |
+|-|-|
+| `--save FILE` | Keeps the game in another file, so that two people can share a computer. A missing or empty file is a new game |
+| `--no-save` | Plays a new game, and reads and writes no save |
+
+You can't give both. **To start over,** quit and delete the save: `rm ~/.moods-on-the-bus`.
+
+If the save is damaged, is in use by another copy, or can't be read or made, the game says so and doesn't start, and the file stays as it was. If a save fails during play, as on a full disk, the last good one stays, and the screen shows "Not saved" until one works. It tries again at each change, and when you leave.
+
+In a later version, a route keeps its game unless its title, its number of seats or stops, or its tickets have changed.
+
 ## What's proved
 These hold for any route and any choices.
 
@@ -64,9 +78,16 @@ These hold for any route and any choices.
 - A ride counts as won exactly when everyone has stepped off in the mood on their ticket. A route counts as won from then on, and not before.
 - If the ride can still be won, a hint points to a seat that can win. If it can't, the hint gives the fewest seats to undo before it can.
 - A hint or a refusal is true for as long as it shows, and goes once the cursor or the ride moves on.
+- While someone is waiting, the cursor is on a free seat.
+
+**The save**
+- The bytes of a save are never refused by a version with the same routes, if no two of those share a title. They give back the chosen route and every win, ride and cursor exactly, with all that could be undone, a restart included. An unfinished reshuffle is paused, and there's no hint or refusal.
+- Whatever the bytes are, every ride that comes from them has come from its route's start by the rules, and so has any ride behind a restart.
+- When a save opens in a version with other routes, each gets a game that was saved with its title, numbers of seats and stops, and tickets. If there's none, it starts afresh and isn't won. The chosen route is the one with the saved title, or else the first.
+- Opening a save changes no file that's there, and nothing else writes to a file unless a save has opened. So a file that's refused at the start stays as it was.
 
 ## Where the proofs stop
-They stop at the game's state, in src/game.stet. Nothing is proved about how a reason, a hint or a refusal is put into words, what's drawn, which key does what, or the timer that plays a reshuffle.
+They stop at the game's state, in src/game.stet, and at a save's bytes, in src/save.stet. Nothing is proved about how a reason, a hint or a refusal is put into words, what's drawn, which key does what, or the timer that plays a reshuffle. Nor is it proved that the latest game reaches the disk, or is what's read from it.
 
 They say what a call has done if it returns, and not that it can't panic. These are checked as the game runs: indexes and arithmetic that the compiler couldn't prove safe, that there's a free seat for whoever is waiting, and that a hint finds some point from which the route can be won.
 
@@ -79,5 +100,11 @@ They say what a call has done if it returns, and not that it can't panic. These 
 - That a restart can still be undone after the menu, the rules or another route.
 - That a reshuffle that's set playing waits in full before its next step, and that Space does nothing on a settled bus.
 - That the game keeps up with any key that's held down, on the largest route.
+- That the game is saved on q, Ctrl-C or a signal, and that a kill loses at most the last second, even while hints are being searched for.
+- That a kill, a power cut or a failing disk in mid-save leaves the save before or the save after, whole. Those are tried on a simulated disk.
+- That a damaged file is refused without a crash, including a save that's cut short anywhere or changed in any one bit.
+- That just one copy has a save at a time, even when several start together.
+- The options, the messages and exit codes, and "Not saved".
+- That no two routes share a title, and that a save still opens when the routes change.
 
 As a check on the claims themselves, every bus of up to six seats, and generated ones of eight, are also compared with a plain version of the rules.
