@@ -42,7 +42,7 @@ None.
 - The game is saved on q, Ctrl-C, a closed terminal or a signal to stop. A kill loses at most the last second.
 - A save that's damaged, in use, or can't be read or made stops the game from starting. It exits with 1, and prints one line with the file's name, what's wrong, and that `--no-save` plays without it. With no home folder and neither option, the line says that in place of a name.
 - A save is damaged if it isn't a save, is cut short, has had a byte changed, or holds a ride that the rules can't produce. So is a file of over a megabyte, which no save comes near.
-- A missing save is made as the game starts. A file that the player may not write is refused. A link is followed, and stays a link.
+- A missing save is made as the game starts. A file that the player may not write is refused. A good save on a full disk, or in a folder that takes no new files, opens, and shows "Not saved" at the first change. A link is followed, and stays a link.
 - If a save fails during play, the last good one stays, and the menu and the ride show "Not saved" until one works. It's tried again on leaving, and at each change to what's saved, which a pause or a change of page isn't.
 - A save that's deleted during play is made again at the next change. If a file that the game would refuse has taken its place, that's left alone, and the game is "Not saved".
 - If the try on leaving fails, that's said on standard error, and q exits with 1. Ctrl-C and signals exit as they otherwise would. If all is saved already, leaving writes nothing.

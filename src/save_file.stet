@@ -1,6 +1,6 @@
 // The file that holds the save, which one running copy has to itself.
 //
-// The lock is on the save itself, so it holds under any name for the file, and nothing is left
+// The lock is on the save itself, so it holds through a symbolic link too, and nothing is left
 // beside it. A copy takes a file by locking it exclusively, and then holds it by a shared lock.
 // That lets it lock each new save while that's still a draft, and then again under its real name,
 // with no moment in which another copy could take it.
@@ -48,7 +48,7 @@ pub fn open(name: Path) -> (SaveFile, App) fails Problem {
 
 // Replaces the save, whole or not at all.
 pub fn SaveFile.write(edit self, save: Save) fails Problem {
-  // Only the draft is written to, and it takes the save's place only once it's whole and locked.
+  // The draft takes the save's place only once it has been written in full.
   claim before file_changes.PendingFile.commit(draft) {
     Disk.write_at(draft.file, 0, _) returned :done
   }
