@@ -1,7 +1,7 @@
 # Notes
 
 ## Open questions about the spec
-None.
+- Where should the cursor start if someone else is in a passenger's remembered seat? The ticket doesn't say, and a seat holds one passenger. For now it starts on the free seat nearest the remembered one, with a tie going toward the front.
 
 ## Rules that must always hold
 1. A seat holds one passenger, and nobody vanishes or turns up in two seats.
@@ -17,6 +17,8 @@ None.
 11. Leaving and coming back gives me exactly the wins and rides that I had, with all that I could undo.
 12. Whatever is in the file, every ride that I'm shown has come from its route's start by the rules.
 13. A save is never left half written, and a file that the game refused is never changed.
+14. If I restart a ride and then press only Enter, everyone whom I had seated on it gets the same seat again.
+15. Nobody is seated until I press a key to seat them.
 
 ## Other rules that a player would notice
 - The seats are in one line, so a neighbor is whoever sits directly ahead or behind.
@@ -35,15 +37,18 @@ None.
 - After a restart, u or Backspace brings back the old ride and its cursor, at the same stop and step, even if it was finished. An unfinished reshuffle plays on, even if it had been paused. A hint or a refusal doesn't come back.
 - Seating someone lets the old ride go for good, and nothing else does. While there's one to bring back, the key bar says "u undo restart" in place of "u undo" and "r restart".
 - If nobody has been seated, r does nothing.
+- Each route remembers the seat that I last chose for each passenger, and not one that they moved to. The cursor starts there when their turn comes. Only seating them again changes it, even if the seat was taken when their turn came.
+- For someone who has never been seated on the route, the cursor starts on the free seat nearest the last one chosen, or on seat 1 for the first in line.
 - Every route is open from the start, and hints and undos cost nothing.
 - A ride waits while the menu or the rules are showing, or the window is too small.
 - The game opens on the menu, with the route that was last chosen. Each ride is at the same stop and step, with the same cursor and reasons, and a restart can still be undone. A win stays ticked, even if its ride was undone or restarted.
+- The remembered seats are saved. A save from before they were remembered gives the seats of each ride, or of the ride behind its restart, and its cursor stays where it was left.
 - An unfinished reshuffle comes back from a save paused. One that was behind a restart plays on when that's undone, as it always does. A hint or a refusal isn't saved.
 - The game is saved on q, Ctrl-C, a closed terminal or a signal to stop. A kill loses at most the last second.
 - A save that's damaged, in use, or can't be read or made stops the game from starting. It exits with 1, and prints one line with the file's name, what's wrong, and that `--no-save` plays without it. With no home folder and neither option, the line says that in place of a name.
-- A save is damaged if it isn't a save, is cut short, has had a byte changed, or holds a ride that the rules can't produce. So is a file of over a megabyte, which no save comes near.
+- A save is damaged if it isn't a save, is cut short, has had a byte changed, or holds a ride that the rules can't produce, or remembers a seat or a passenger that its route doesn't have. So is a file of over a megabyte, which no save comes near.
 - A missing save is made as the game starts. A file that the player may not write is refused. A good save on a full disk, or in a folder that takes no new files, opens, and shows "Not saved" at the first change. A link is followed, and stays a link.
 - If a save fails during play, the last good one stays, and the menu and the ride show "Not saved" until one works. It's tried again on leaving, and at each change to what's saved, which a pause or a change of page isn't.
 - A save that's deleted during play is made again at the next change. If a file that the game would refuse has taken its place, that's left alone, and the game is "Not saved".
 - If the try on leaving fails, that's said on standard error, and q exits with 1. Ctrl-C and signals exit as they otherwise would. If all is saved already, leaving writes nothing.
-- A saved route is known by its title. If its number of seats, number of stops or tickets differ, it starts afresh and isn't won. A new route starts afresh, and one that's gone is dropped. If that was the chosen route, the first is chosen.
+- A saved route is known by its title. If its number of seats, number of stops or tickets differ, it starts afresh, isn't won and remembers no seats. A new route starts afresh, and one that's gone is dropped. If that was the chosen route, the first is chosen.
