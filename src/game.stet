@@ -27,6 +27,8 @@ pub type Game {
   past: List<Ride> = [],
   // This is kept from a restart until someone is seated.
   before_restart: OldRide? = none,
+  // The seat that was last chosen for each passenger who has ever been seated, in ticket order.
+  last_seats: List<Size> = [],
 }
   // Whatever was undone, paused or skipped, the ride has come from the route's start by the rules.
   claim leads_to(@past, @ride)
@@ -104,6 +106,12 @@ pub fn Game.choose_seat(edit self, seat: Size) {
 
   @notice = none
   @before_restart = none
+  if before.boarded < @last_seats.size {
+    @last_seats[before.boarded] = seat
+  } else {
+    @last_seats.push(seat)
+  }
+
   @past.push(before)
   @cursor = cursor_near(@ride, seat)
   @is_paused = false
@@ -197,7 +205,7 @@ pub fn Game.undo(edit self) {
   }
 
   if @before_restart is some(OldRide { ride, cursor, past }) {
-    self = Game { ride, cursor, past, was_won: @was_won }
+    self = Game { ride, cursor, past, was_won: @was_won, last_seats: @last_seats }
     return
   }
 
@@ -228,7 +236,12 @@ pub fn Game.restart(edit self) {
 
   if @ride.boarded == 0 { return }
   before_restart = OldRide { ride: @ride, cursor: @cursor, past: @past }
-  self = Game { ride: Ride.new(@ride.route), was_won: @was_won, before_restart }
+  self = Game {
+    ride: Ride.new(@ride.route),
+    was_won: @was_won,
+    before_restart,
+    last_seats: @last_seats,
+  }
 }
 
 // Points to a seat that can still win, or says how far back the last such choice was.

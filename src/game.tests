@@ -26,11 +26,13 @@ test "the same choices give the same ride, whatever was undone, paused or skippe
   inputs: List<Input>,
 ) {
   var game = Game.new(routes[route]), choices = List<Size>(), restarted = List<Size>()
+  var last_given = Map<Int, Size>()
   for input in inputs {
     match input {
       :seat(seat) => match game.ride.phase() {
-        :seating(_) => {
+        :seating(rider) => {
           if game.ride.bus.is_free(seat) {
+            last_given[rider.passenger] = seat
             choices.push(seat)
             restarted.clear()
           }
@@ -59,6 +61,7 @@ test "the same choices give the same ride, whatever was undone, paused or skippe
     expect game.ride == straight_to(game.ride, choices)
     expect game.can_undo_restart() == not restarted.is_empty()
     if game.ride.phase() is :seating(_) { expect game.ride.bus.is_free(game.cursor) }
+    expect game.last_seats == last_given.values()
     expect_it_comes_back(game)
   }
 }
@@ -118,6 +121,17 @@ test "nor does a win that isn't ticked, or a restart that couldn't have been kep
     SavedGame { ride: start, before_restart: start, was_won: true },
   )
   expect Game.restore(routes[0], saved) is none
+}
+
+test "nor does a remembered seat that isn't there, or one for a passenger who isn't" {
+  (start, started) = (saved_ride([]), saved_ride([:seat(0)]))
+  saved = each(
+    SavedGame { ride: started, before_restart: none, was_won: false, later_seats: [3, 3] },
+    SavedGame { ride: start, before_restart: started, was_won: false, later_seats: [3, 3] },
+  )
+  expect Game.restore(routes[0], saved)?.last_seats == [0, 3, 3]
+  expect Game.restore(routes[0], SavedGame { ..saved, later_seats: [3, 4] }) is none
+  expect Game.restore(routes[0], SavedGame { ..saved, later_seats: [3, 3, 3] }) is none
 }
 
 test "any saved game is refused, or comes back as it says" (route: RouteIndex, saved: SavedGame) {

@@ -6,7 +6,14 @@ pub type Event = seat(Size) | step | drive
 
 pub data SavedRide { events: List<Event>, cursor: Size }
 
-pub data SavedGame { ride: SavedRide, before_restart: SavedRide?, was_won: Bool }
+pub data SavedGame {
+  ride: SavedRide,
+  before_restart: SavedRide?,
+  was_won: Bool,
+  // The remembered seats of those who come after everyone seated in the rides above. The others'
+  // are in the events, so the two can't disagree, and a save without this field still has them.
+  later_seats: List<Size> = [],
+}
 
 pub fn Game.saved(self) -> SavedGame {
   claim @is_saved_as(result)
@@ -15,8 +22,12 @@ pub fn Game.saved(self) -> SavedGame {
     ride: record(@past, @ride, @cursor),
     before_restart: @before_restart.map(kept => record(kept.past, kept.ride, kept.cursor)),
     was_won: @was_won,
+    later_seats: @last_seats[@seated_count()..],
   }
 }
+
+// How many passengers are seated in the ride, or in the one behind its restart.
+fn Game.seated_count(self) -> Size { @before_restart?.ride.boarded else @ride.boarded }
 
 // Returns none if no game on this route could have been saved so.
 pub fn Game.restore(route: Route, saved: SavedGame) -> Game? {
@@ -49,8 +60,16 @@ pub fn Game.restore(route: Route, saved: SavedGame) -> Game? {
     before_restart = kept
   }
 
+  last_seats = seats_in((saved.before_restart else saved.ride).events) + saved.later_seats
+  if last_seats.size > route.tickets.size { return none }
+  if saved.later_seats.any(seat => seat >= route.seat_count) { return none }
+
   is_paused = ride.phase() is :reshuffling
-  Game { ride, cursor, is_paused, was_won: saved.was_won, past, before_restart }
+  Game { ride, cursor, is_paused, was_won: saved.was_won, past, before_restart, last_seats }
+}
+
+fn seats_in(events: [Event]) -> List<Size> {
+  events.filter_map(event => if event is :seat(seat) { seat } else { none })
 }
 
 fn record(past: [Ride], ride: Ride, cursor: Size) -> SavedRide {

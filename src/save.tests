@@ -1,3 +1,4 @@
+import codec
 import ./routes { routes }
 
 // Takes these seats, counted from 1, and goes on until someone else is waiting or the ride ends.
@@ -12,12 +13,14 @@ fn play(edit game: Game, seats: [Size]) {
   }
 }
 
-// Sunny Side and Musical Chairs are won, and the second is chosen. Last Bus Home was restarted.
+// Sunny Side and Musical Chairs are won, and the second is chosen. Last Bus Home was restarted,
+// after its last seat had been undone.
 fn played_app() -> App {
   var app = App { ..App.new(), selected: 2 }
   play(edit app.games[0], [1, 2, 3])
   play(edit app.games[2], [1, 2, 3])
   play(edit app.games[9], [5, 6, 3, 7])
+  app.games[9].undo()
   app.games[9].restart()
   app
 }
@@ -84,6 +87,30 @@ test "a new route starts afresh, one that's gone is dropped, and then the first 
 test "the chosen route stays chosen when it starts afresh" {
   app = opened_in([routes[0], Route { ..routes[2], seat_count: 5 }])
   expect app.selected == 1 and not app.games[1].was_won
+}
+
+// The version before seats were remembered wrote this, for two routes. Sunny Side was restarted
+// after seats 3, 1 and 4, and Musical Chairs is at Bandstand after seats 4 and 3.
+const older_save = [
+  "c5ffa54e828c152c4ba2024e9555b183e119ce7c92ce8239d15cf10365c1380c02c1380c00c1380c03c04bdd",
+  "c0d9f98239d15cf1006000846d0f43226c2d71d1a304d8133021e44e7cb4c03f210100c0b914c03f210100c0",
+  "b914c03f210100c03f21024a53756e6e7920536964650483e119ce7c92cee08239d15cf10265c1380c03c138",
+  "0c02c04bddc04bddc0d9f900846d0f43226c2d71d1a304d8133021e44e7cb4c0b7620200c03f21c065870100",
+  "c06587c065870201c0b762034e4d75736963616c20436861697273044a53756e6e792053696465",
+]
+
+test "a save from before seats were remembered opens, and remembers those of its rides" {
+  contents = codec.from_hex(older_save.join("")) else panic("it's hex")
+  app = Save.decode(contents)?.restore(routes) else panic("it didn't open")
+  var chairs = Game.new(routes[2])
+  play(edit chairs, [4, 3])
+  expect app.games[2] == chairs
+
+  var sunny_side = Game.new(routes[0]), opened = copy app.games[0]
+  play(edit sunny_side, [3, 1, 4])
+  expect opened.ride.boarded == 0 and opened.cursor == 0
+  opened.undo()
+  expect opened == sunny_side
 }
 
 test "a save that's cut short, added to or changed in any bit isn't read" {
