@@ -113,7 +113,7 @@ pub fn Game.choose_seat(edit self, seat: Size) {
   }
 
   @past.push(before)
-  @cursor = cursor_near(@ride, seat)
+  @cursor = starting_cursor(@ride, @last_seats, seat)
   @is_paused = false
 }
 
@@ -182,7 +182,7 @@ pub fn Game.drive_on(edit self) {
   @past.push(@ride)
   @ride.drive_on()
   if @ride.is_won() { @was_won = true }
-  @cursor = cursor_near(@ride, @cursor)
+  @cursor = starting_cursor(@ride, @last_seats, @cursor)
   @is_paused = false
 }
 
@@ -236,8 +236,10 @@ pub fn Game.restart(edit self) {
 
   if @ride.boarded == 0 { return }
   before_restart = OldRide { ride: @ride, cursor: @cursor, past: @past }
+  ride = Ride.new(@ride.route)
   self = Game {
-    ride: Ride.new(@ride.route),
+    ride,
+    cursor: starting_cursor(ride, @last_seats, 0),
     was_won: @was_won,
     before_restart,
     last_seats: @last_seats,
@@ -313,8 +315,9 @@ spec fn is_last_chance(past: [Ride], index: Int) -> Bool {
   }
 }
 
-// Where the cursor goes from `seat`, which is to the nearest free one if someone is waiting.
-fn cursor_near(ride: Ride, seat: Size) -> Size {
+// Where the cursor goes from `seat`. If someone is waiting, that's the free seat nearest the one
+// that they were last given, or nearest `seat` if they've never had one.
+fn starting_cursor(ride: Ride, last_seats: [Size], seat: Size) -> Size {
   claim if seat < ride.bus.seats.size { can_have_cursor(ride, result) }
 
   if ride.phase() is not :seating(_) { return seat }
@@ -323,7 +326,8 @@ fn cursor_near(ride: Ride, seat: Size) -> Size {
     if ride.bus.is_free(other) { free_seats.push(other) }
   }
 
-  nearest = free_seats.min_by(free => (free - seat).abs())
+  wanted = last_seats.get(ride.boarded) else seat
+  nearest = free_seats.min_by(free => (free - wanted).abs())
   nearest else panic("every route has a seat for everyone aboard")
 }
 

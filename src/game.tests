@@ -64,6 +64,23 @@ test "the same choices give the same ride, whatever was undone, paused or skippe
     expect game.last_seats == last_given.values()
     expect_it_comes_back(game)
   }
+
+  expect_enter_seats_them_again(game, choices)
+}
+
+fn expect_enter_seats_them_again(take game: Game, choices: [Size]) {
+  game.restart()
+  while game.ride.boarded < choices.size {
+    match game.ride.phase() {
+      :seating(rider) => {
+        game.choose_seat(game.cursor)
+        expect game.ride.bus.seat_of(rider.passenger) == choices[rider.passenger]
+      }
+      :reshuffling => game.skip_reshuffle()
+      :settled => game.drive_on()
+      :finished => panic("the ride ended before they had all boarded")
+    }
+  }
 }
 
 fn expect_it_comes_back(game: Game) {

@@ -149,6 +149,18 @@ test "a restart can still be undone two sittings later, and so can the seats beh
   })
 }
 
+test "each route's seats are remembered in the next sitting, unless it has no save" {
+  at_home(() => {
+    expect sit_down().leave_by("\r41{each("r", "uu")}q") == 0
+
+    sitting = sit_down()
+    expect seats(sitting.press("\r")) == ["", "", "", "Ada ▲"]
+    expect seats(sitting.press("\r")) == ["Bo ▲", "", "", "Ada Gloom"]
+    expect seats(sitting.press("m{to_route(2)}")) == ["Ada ▲", "", "", ""]
+    expect seats(sit_down("--no-save").press("\r")) == ["Ada ▲", "", "", ""]
+  })
+}
+
 test "the game is saved when it's asked to stop, or its terminal is closed" {
   at_home(() => {
     first = sit_down()

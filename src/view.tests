@@ -255,9 +255,9 @@ test "undo takes back one seat at a time, even from a later stop" {
   expect player.press("1") == second and player.press("\x7f") == start
 }
 
-test "r starts the route again" {
+test "r starts the route again, with the cursor on the first seat that was chosen" {
   var player = on_route(3)
-  start = player.screen()
+  start = player.press(right.repeat(3))
   expect player.press("42\r\rr") == start.replace("u undo  r restart", "u undo restart")
 }
 
@@ -309,6 +309,75 @@ test "a paused reshuffle plays on when it's brought back" {
   expect player.wait(step_time).contains("All settled") and player.seats()[0] == "Ada Cheer"
   _ = player.press("{left}{left}")
   expect player.seats() == ["Ada Gloom", "Bo Gloom", "Cy Cheer", ""]
+}
+
+// Who is waiting, and the seat that the cursor is on, such as "Ada 3".
+fn Player.offer(self) -> Text {
+  :seating(rider) = @game().ride.phase() else return "nobody"
+  "{name_of(rider.passenger)} {@game().cursor + 1}"
+}
+
+fn Player.offer_after(edit self, keys: Str) -> Text {
+  _ = @press(keys)
+  @offer()
+}
+
+test "after a restart each passenger is offered their last seat, and waits for a key" {
+  var player = on_route(1)
+  expect player.offer_after("314r") == "Ada 3" and player.seats() == ["", "", "", ""]
+  expect player.offer_after("\r") == "Bo 1" and player.offer_after(" ") == "Cy 4"
+  expect player.screen() == player.wait(5s) and player.offer() == "Cy 4"
+  expect player.seats() == ["Bo Gloom", "", "Ada Gloom", ""]
+}
+
+// Presses only Enter until the end of the line, and returns the seats that were offered.
+fn Player.ride_by_enter(edit self) -> List<Int> {
+  var offered = List<Int>()
+  while @game().ride.phase() is not :finished {
+    if @game().ride.phase() is :seating(_) { offered.push(@game().cursor + 1) }
+    _ = @press("\r")
+  }
+
+  offered
+}
+
+test "after a restart, Enter alone wins the longest ride again" {
+  var player = on_route(10)
+  expect player.press("563\r\r75\r\r13\r\r3\r\r").contains("Ding ding!")
+  _ = player.press("r")
+  expect player.ride_by_enter() == [5, 6, 3, 7, 5, 1, 3, 3]
+  expect player.screen().contains("Ding ding!")
+}
+
+test "seats are remembered through undos, and a new seat changes just that passenger's" {
+  var player = on_route(1)
+  expect player.offer_after("142uuu") == "Ada 1" and player.offer_after("3") == "Bo 4"
+  expect player.offer_after("\r") == "Cy 2" and player.offer_after("r") == "Ada 3"
+}
+
+test "the seat that's offered is the one chosen, and someone new starts near the last one" {
+  var player = on_route(3)
+  _ = player.press("43\r")
+  expect player.seats()[1] == "Bo Temper"
+  expect player.offer_after("r") == "Ada 4" and player.offer_after("\r") == "Bo 3"
+  expect player.offer_after("\r\r\r") == "Cy 3" and player.screen().contains("At Bandstand")
+}
+
+test "the cursor, a hint and a refusal don't change what's remembered" {
+  var player = on_route(1)
+  expect player.offer_after("14u{left}h") == "Bo 2"
+  expect player.press("9").contains("There's no seat 9.")
+  expect player.offer_after("u\r") == "Bo 4" and player.seats() == ["Ada Gloom", "", "", ""]
+}
+
+test "if the remembered seat is taken, the nearest free one is offered, and it's still remembered" {
+  var player = on_route(1)
+  expect player.offer_after("134r4") == "Bo 3" and player.offer_after("1") == "Cy 3"
+  expect player.offer_after("uu2\r") == "Cy 4"
+
+  // Of two as near, it's the one toward the front.
+  player = on_route(1)
+  expect player.offer_after("132r3") == "Bo 2"
 }
 
 test "following the hints wins every route" {
