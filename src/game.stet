@@ -3,7 +3,7 @@
 part game_saving
 
 import ./bus { max_passengers, steps_are_few }
-import ./ride { Ride }
+import ./ride { Ride, only_the_seat_is_chosen }
 import ./route { Route }
 import ./solver { can_be_won, is_winning_seat }
 
@@ -50,6 +50,21 @@ pub type Game {
     }
   }
 
+  // The remembered seats are the route's, and are those that were chosen for everyone seated in the
+  // ride, or in one that can be brought back.
+  claim @last_seats.size <= @ride.route.tickets.size
+  claim every seat in @last_seats { seat < @ride.route.seat_count }
+  claim is_seated_by(@last_seats, @past, @ride)
+  claim if @before_restart is some(kept) { is_seated_by(@last_seats, kept.past, kept.ride) }
+
+  // Only seating a passenger changes what's remembered, and only for them.
+  claim every method {
+    @last_seats == old @last_seats or any seat in 0..@ride.route.seat_count {
+      @ride.is_seating_after(old @ride, seat)
+        and is_given(seat, (old @ride).boarded, old @last_seats, @last_seats)
+    }
+  }
+
   // A route is ticked as won when every ticket is met, and only then. It stays ticked.
   claim if @ride.meets_every_ticket() { @was_won }
   claim if @before_restart is some(kept) and kept.ride.meets_every_ticket() { @was_won }
@@ -71,6 +86,7 @@ pub type Game {
 
 pub fn Game.new(take route: Route) -> Game {
   claim result.ride.route == route and result.ride.is_at_start() and not result.was_won
+  claim result.remembers_no_seats()
 
   Game { ride: Ride.new(route) }
 }
@@ -92,11 +108,14 @@ pub fn Game.choose_seat(edit self, seat: Size) {
       and seat < @ride.route.seat_count
       and (old @ride).bus.seats[seat] is none {
     @ride.is_seating_after(old @ride, seat)
+      and is_given(seat, (old @ride).boarded, old @last_seats, @last_seats)
+      and is_offered(@cursor, @ride, @last_seats, seat)
   } else {
-    @ride == old @ride
+    @ride == old @ride and @last_seats == old @last_seats
   }
 
   if @ride.phase() is not :seating(_) { return }
+  proof boarded_only_grows(@past, @ride)
   before = @ride
   if not @ride.seat_next(seat) {
     is_taken = @ride.bus.rider_at(seat) is not none
@@ -177,6 +196,7 @@ pub fn Game.drive_on(edit self) {
   require @ride.phase() is :settled
 
   claim @ride.is_drive_after(old @ride)
+  claim is_offered(@cursor, @ride, @last_seats, old @cursor)
 
   @notice = none
   @past.push(@ride)
@@ -202,7 +222,10 @@ pub fn Game.undo(edit self) {
     (old @past).has(@ride)
       and @ride.is_anyone_waiting()
       and @ride.boarded == (old @ride).boarded - 1
+      and @last_seats.get(@ride.boarded) == @cursor
   }
+
+  claim @last_seats == old @last_seats
 
   if @before_restart is some(OldRide { ride, cursor, past }) {
     self = Game { ride, cursor, past, was_won: @was_won, last_seats: @last_seats }
@@ -232,6 +255,7 @@ pub fn Game.restart(edit self) {
   } else {
     @ride.is_at_start()
       and @before_restart == OldRide { ride: old @ride, cursor: old @cursor, past: old @past }
+      and is_offered(@cursor, @ride, @last_seats, 0)
   }
 
   if @ride.boarded == 0 { return }
@@ -293,6 +317,35 @@ spec fn can_have_cursor(ride: Ride, cursor: Size) -> Bool {
     and if ride.is_anyone_waiting() { ride.bus.seats[cursor] is none } else { true }
 }
 
+// Whether everyone who was seated on the way to `ride` was given their seat in `seats`.
+spec fn is_seated_by(seats: [Size], past: [Ride], ride: Ride) -> Bool {
+  ride.boarded <= seats.size and every index in 0..past.size {
+    next = past.get(index + 1) else ride
+    passenger = past[index].boarded
+    next.boarded == passenger
+      or (passenger < seats.size and next.is_seating_after(past[index], seats[passenger]))
+  }
+}
+
+// Whether `after` has this seat for this passenger, and is otherwise `before`.
+spec fn is_given(seat: Int, passenger: Size, before: [Size], after: [Size]) -> Bool {
+  after.size == max(before.size, passenger + 1)
+    and after[passenger] == seat
+    and every other in 0..before.size { other == passenger or after[other] == before[other] }
+}
+
+// Whether the cursor starts where it should. Whoever is waiting is offered their last seat if it's
+// free, and otherwise one as near as any. For someone who has never had one, `from` stands in.
+spec fn is_offered(cursor: Size, ride: Ride, last_seats: [Size], from: Size) -> Bool {
+  if not ride.is_anyone_waiting() { return cursor == from }
+  wanted = if ride.boarded < last_seats.size { last_seats[ride.boarded] } else { from }
+  ride.bus.is_free(cursor) and every seat in 0..ride.bus.seats.size {
+    if ride.bus.is_free(seat) { (cursor - wanted).abs() <= (seat - wanted).abs() }
+  }
+}
+
+pub spec fn Game.remembers_no_seats(self) -> Bool { @last_seats.is_empty() }
+
 spec fn is_true(notice: Notice, ride: Ride, cursor: Size, past: [Ride]) -> Bool {
   seats = ride.bus.seats
   match notice {
@@ -319,16 +372,65 @@ spec fn is_last_chance(past: [Ride], index: Int) -> Bool {
 // that they were last given, or nearest `seat` if they've never had one.
 fn starting_cursor(ride: Ride, last_seats: [Size], seat: Size) -> Size {
   claim if seat < ride.bus.seats.size { can_have_cursor(ride, result) }
+  claim is_offered(result, ride, last_seats, seat)
 
   if ride.phase() is not :seating(_) { return seat }
   var free_seats = List<Size>()
   for other in 0..ride.bus.seats.size {
+    invariant every free in free_seats { ride.bus.is_free(free) }
+    invariant every passed in 0..other {
+      if ride.bus.is_free(passed) { free_seats.has(passed) }
+    }
+
     if ride.bus.is_free(other) { free_seats.push(other) }
   }
 
   wanted = last_seats.get(ride.boarded) else seat
   nearest = free_seats.min_by(free => (free - wanted).abs())
   nearest else panic("every route has a seat for everyone aboard")
+}
+
+// The remembered seats always fit together. While they're unchanged, whoever had been seated on the
+// ride that was `left` finds their seat free, so it's the one that they're offered.
+pub proof fn last_seat_is_free(left: Game, now: Game) {
+  require now.ride.route == left.ride.route and now.last_seats == left.last_seats
+  require now.ride.is_anyone_waiting() and now.ride.boarded < left.ride.boarded
+
+  claim now.ride.bus.is_free(now.last_seats[now.ride.boarded])
+
+  boarded_only_grows(now.past, now.ride)
+  same_seats_retrace(left, now, now.past.size)
+}
+
+// A ride with the same seats goes the same way as the one that was `left`, for as far as it has
+// got.
+proof fn same_seats_retrace(left: Game, now: Game, index: Size) {
+  require now.ride.route == left.ride.route and now.last_seats == left.last_seats
+  require index <= now.past.size and now.ride.boarded < left.ride.boarded
+
+  decreases index
+
+  claim index < left.past.size and left.past[index] == (now.past.get(index) else now.ride)
+
+  boarded_only_grows(now.past, now.ride)
+  if index > 0 {
+    same_seats_retrace(left, now, index - 1)
+    only_the_seat_is_chosen(
+      now.past[index - 1],
+      now.past.get(index) else now.ride,
+      left.past.get(index) else left.ride,
+    )
+  }
+}
+
+proof fn boarded_only_grows(past: [Ride], ride: Ride) {
+  require leads_to(past, ride)
+
+  decreases past.size
+
+  claim every earlier in past { earlier.boarded <= ride.boarded }
+
+  if past.last() is some(before) { boarded_only_grows(past[..past.size - 1], before) }
 }
 
 // If nobody boards between one ride and the next, from `past[from]` on, nobody has boarded since.

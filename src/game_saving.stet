@@ -60,7 +60,11 @@ pub fn Game.restore(route: Route, saved: SavedGame) -> Game? {
     before_restart = kept
   }
 
-  last_seats = seats_in((saved.before_restart else saved.ride).events) + saved.later_seats
+  seated = before_restart else OldRide { ride, cursor, past }
+  chosen = seats_chosen(seated.past, seated.ride)
+  proof later_seats_change_nothing(chosen, saved.later_seats, seated.past, seated.ride)
+  proof boarded_only_grows(past, ride)
+  last_seats = chosen + saved.later_seats
   if last_seats.size > route.tickets.size { return none }
   if saved.later_seats.any(seat => seat >= route.seat_count) { return none }
 
@@ -68,8 +72,28 @@ pub fn Game.restore(route: Route, saved: SavedGame) -> Game? {
   Game { ride, cursor, is_paused, was_won: saved.was_won, past, before_restart, last_seats }
 }
 
-fn seats_in(events: [Event]) -> List<Size> {
-  events.filter_map(event => if event is :seat(seat) { seat } else { none })
+// The seat that each passenger was given on the way to `ride`.
+fn seats_chosen(past: [Ride], ride: Ride) -> List<Size> {
+  proved require leads_to(past, ride)
+
+  claim result.size == ride.boarded and is_seated_by(result, past, ride)
+  claim every seat in result { seat < ride.route.seat_count }
+  claim every seats: List<Size> {
+    if is_seated_by(seats, past, ride) { result.is_prefix_of(seats) }
+  }
+
+  var chosen = List<Size>()
+  for index, before in past {
+    invariant chosen.size == (past.get(index) else ride).boarded
+    invariant is_seated_by(chosen, past[..index], past.get(index) else ride)
+    invariant every seats: List<Size> {
+      if is_seated_by(seats, past, ride) { chosen.is_prefix_of(seats) }
+    }
+
+    if event_between(before, past.get(index + 1) else ride) is :seat(seat) { chosen.push(seat) }
+  }
+
+  chosen
 }
 
 fn record(past: [Ride], ride: Ride, cursor: Size) -> SavedRide {
@@ -148,6 +172,12 @@ fn ride_after(before: Ride, event: Event) -> Ride? {
   ride
 }
 
+proof fn later_seats_change_nothing(seats: [Size], later: [Size], past: [Ride], ride: Ride) {
+  require is_seated_by(seats, past, ride)
+
+  claim is_seated_by(seats + later, past, ride)
+}
+
 // Whether this is `left`, with all that could be undone in it. It has no hint or refusal, and an
 // unfinished reshuffle is paused.
 pub spec fn Game.is_back_from(self, left: Game) -> Bool {
@@ -156,12 +186,14 @@ pub spec fn Game.is_back_from(self, left: Game) -> Bool {
     and @past == left.past
     and @before_restart == left.before_restart
     and @was_won == left.was_won
+    and @last_seats == left.last_seats
     and @notice is none
     and @is_paused == @ride.is_step_due()
 }
 
 pub spec fn Game.is_saved_as(self, saved: SavedGame) -> Bool {
   saved.was_won == @was_won
+    and saved.later_seats == @last_seats[@seated_count()..]
     and saved.ride.cursor == @cursor
     and is_record(saved.ride.events, @past, @ride)
     and if @before_restart is some(kept) {

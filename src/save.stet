@@ -141,7 +141,10 @@ spec fn Save.gives(self, route: Route, game: Game) -> Bool {
         is_same_puzzle(saved.puzzle, route) and game.is_saved_as(saved.game)
       }
     } else {
-      game.ride.is_at_start() and not game.was_won and not game.can_undo_restart()
+      game.ride.is_at_start()
+        and not game.was_won
+        and not game.can_undo_restart()
+        and game.remembers_no_seats()
     }
 }
 
