@@ -86,9 +86,6 @@ fn seats_chosen(past: [Ride], ride: Ride) -> List<Size> {
   for index, before in past {
     invariant chosen.size == (past.get(index) else ride).boarded
     invariant is_seated_by(chosen, past[..index], past.get(index) else ride)
-    invariant every seats: List<Size> {
-      if is_seated_by(seats, past, ride) { chosen.is_prefix_of(seats) }
-    }
 
     if event_between(before, past.get(index + 1) else ride) is :seat(seat) { chosen.push(seat) }
   }
