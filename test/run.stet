@@ -72,6 +72,12 @@ fn play_first_sitting(child: exec.Child, terminal: net.Conn) {
   wait_for(terminal, edit screen, "u undo restart")
   terminal.add("u".bytes)
   wait_for(terminal, edit screen, "Ding ding!")
+
+  // Enter alone wins it again: one for each of eight seats, and two at each of four stops.
+  terminal.add("r".bytes)
+  wait_for(terminal, edit screen, "Ada boards")
+  terminal.add("\r".repeat(16).bytes)
+  wait_for(terminal, edit screen, "Ding ding!")
   quit(child, terminal)
 }
 
