@@ -40,6 +40,8 @@ Moods change first, and then people move, with the front going first. A mover ta
 | r | Restarts the route, which can be undone until you seat someone |
 | m or Esc, ?, q | Menu, rules, quit |
 
+Each passenger's cursor starts on the seat that you last gave them on that route, or on the nearest free one if it's taken. So after an undo or a restart, you can change one seat and press Enter for the rest.
+
 ## Your save
 The game saves as you play, in the file `.moods-on-the-bus` in your home folder. It opens on the menu, with every win and every ride as you left them, and all that you could undo. An unfinished reshuffle comes back paused.
 
@@ -79,11 +81,14 @@ These hold for any route and any choices.
 - If the ride can still be won, a hint points to a seat that can win. If it can't, the hint gives the fewest seats to undo before it can.
 - A hint or a refusal is true for as long as it shows, and goes once the cursor or the ride moves on.
 - While someone is waiting, the cursor is on a free seat.
+- A route remembers the seat that you last chose for each passenger, and only seating them again changes it.
+- When a passenger's turn comes, after a seating, a drive, a restart or undoing their seat, the cursor is on their remembered seat if it's free, and otherwise on a free one as near as any.
+- So long as no remembered seat changes, everyone who had been seated on a ride finds their seat free after a restart.
 
 **The save**
-- The bytes of a save are never refused by a version with the same routes, if no two of those share a title. They give back the chosen route and every win, ride and cursor exactly, with all that could be undone, a restart included. An unfinished reshuffle is paused, and there's no hint or refusal.
+- The bytes of a save are never refused by a version with the same routes, if no two of those share a title. They give back the chosen route and every win, ride, cursor and remembered seat exactly, with all that could be undone, a restart included. An unfinished reshuffle is paused, and there's no hint or refusal.
 - Whatever the bytes are, every ride that comes from them has come from its route's start by the rules, and so has any ride behind a restart.
-- When a save opens in a version with other routes, each gets a game that was saved with its title, numbers of seats and stops, and tickets. If there's none, it starts afresh and isn't won. The chosen route is the one with the saved title, or else the first.
+- When a save opens in a version with other routes, each gets a game that was saved with its title, numbers of seats and stops, and tickets. If there's none, it starts afresh, isn't won and remembers no seats. The chosen route is the one with the saved title, or else the first.
 - Opening a save changes no file that's there, and nothing else writes to a file unless a save has opened. So a file that's refused at the start stays as it was.
 
 ## Where the proofs stop
@@ -97,6 +102,7 @@ They say what a call has done if it returns, and not that it can't panic. These 
 - The wording of the reasons, and which neighbors they blame. On every bus of five seats, and generated ones of eight, each line is compared with what an onlooker who sees only the seats would say.
 - That each step's reason is on the screen when the step is taken, and that the bus, the tickets and the menu show the game as it is. Random rides on every route are read at every step, in windows of 24 to 40 rows. If you skip a reshuffle, the last step's reason is in sight. Whenever lines are out of sight, the screen says so, and ↑ and ↓ reach them.
 - The keys, including every seat of every route, and the cursor, the timer and the rest of the screen.
+- That pressing only Enter after a restart gives everyone the same seat again, that nobody is seated until you press a key, and that of two seats as near a taken one, the front one is offered.
 - That a restart can still be undone after the menu, the rules or another route.
 - That a reshuffle that's set playing waits in full before its next step, and that Space does nothing on a settled bus.
 - That the game keeps up with any key that's held down, on the largest route.
@@ -105,6 +111,6 @@ They say what a call has done if it returns, and not that it can't panic. These 
 - That a damaged file is refused without a crash, including a save that's cut short anywhere or changed in any one bit.
 - That just one copy has a save at a time, even when several start together.
 - The options, the messages and exit codes, and "Not saved".
-- That no two routes share a title, and that a save still opens when the routes change.
+- That no two routes share a title, and that a save still opens when the routes change, or if it's from before seats were remembered.
 
 As a check on the claims themselves, every bus of up to six seats, and generated ones of eight, are also compared with a plain version of the rules.
