@@ -60,8 +60,12 @@ pub fn Game.restore(route: Route, saved: SavedGame) -> Game? {
     before_restart = kept
   }
 
-  seated = before_restart else OldRide { ride, cursor, past }
-  chosen = seats_chosen(seated.past, seated.ride)
+  chosen = match before_restart {
+    some(kept) => seats_chosen(kept.past, kept.ride)
+    none => seats_chosen(past, ride)
+  }
+
+  spec seated = before_restart else OldRide { ride, cursor, past }
   proof later_seats_change_nothing(chosen, saved.later_seats, seated.past, seated.ride)
   proof boarded_only_grows(past, ride)
   last_seats = chosen + saved.later_seats
