@@ -73,8 +73,8 @@ These hold for any route and any choices.
 
 **The game**
 - Whatever you undo, pause or skip, the ride has come from the route's start by the rules. The seats that you choose are all that the rules leave open, so the same choices give the same ride. The compiler also checks that a ride can't read a clock, a random number or anything else outside it.
-- Undoing a restart gives back exactly the ride that you had, with its cursor and all that you could undo in it, and with no pause, hint or refusal. Seating someone lets that ride go, and nothing else in its game does. If nobody has been seated, a restart does nothing.
-- Otherwise undo takes back just the last seat. Stepping back takes back just the last step.
+- Undoing a restart gives back exactly the ride that you had, with its cursor and all that you could undo in it, and with no pause, hint or refusal. That ride is kept until you seat someone. If nobody has been seated, a restart does nothing.
+- With no restart to undo, undo goes back to just before the last seat that you chose, even at an earlier stop. Stepping back takes back just the last step.
 - Pausing or playing changes nothing but whether the reshuffle is paused.
 - Stepping either way pauses a reshuffle, and a pause never carries over to another.
 - A ride counts as won exactly when everyone has stepped off in the mood on their ticket. A route counts as won from then on, and not before.
@@ -82,19 +82,21 @@ These hold for any route and any choices.
 - A hint or a refusal is true for as long as it shows, and goes once the cursor or the ride moves on.
 - While someone is waiting, the cursor is on a free seat.
 - A route remembers the seat that you last chose for each passenger, and only seating them again changes it.
-- When a passenger's turn comes, after a seating, a drive, a restart or undoing their seat, the cursor is on their remembered seat if it's free, and otherwise on a free one as near as any.
-- So long as no remembered seat changes, everyone who had been seated on a ride finds their seat free after a restart.
+- When a passenger's turn comes, the cursor starts on their remembered seat, or on the nearest free one if it's taken. Undoing a restart or opening a save puts the cursor back where it was left instead.
+- After a restart, everyone whom you had seated on that ride finds their seat free, so long as you give those before them the same seats again.
 
 **The save**
-- The bytes of a save are never refused by a version with the same routes, if no two of those share a title. They give back the chosen route and every win, ride, cursor and remembered seat exactly, with all that could be undone, a restart included. An unfinished reshuffle is paused, and there's no hint or refusal.
-- Whatever the bytes are, every ride that comes from them has come from its route's start by the rules, and so has any ride behind a restart.
-- When a save opens in a version with other routes, each gets a game that was saved with its title, numbers of seats and stops, and tickets. If there's none, it starts afresh, isn't won and remembers no seats. The chosen route is the one with the saved title, or else the first.
+- A save that's read back unchanged always gives you the chosen route and every win, ride, cursor and remembered seat exactly, with all that could be undone, a restart included. An unfinished reshuffle is paused, and there's no hint or refusal. This assumes that the routes haven't changed, and that no two share a title.
+- Whatever a save holds, every ride that it gives has come from its route's start by the rules, and so has any ride behind a restart.
+- When a save opens in a version with other routes, a route keeps its game if its title, numbers of seats and stops, and tickets are the same. Any other starts afresh, isn't won and remembers no seats. The chosen route is the one with the saved title, or else the first.
 - Opening a save changes no file that's there, and nothing else writes to a file unless a save has opened. So a file that's refused at the start stays as it was.
 
 ## Where the proofs stop
-They stop at the game's state, in src/game.stet, and at a save's bytes, in src/save.stet. Nothing is proved about how a reason, a hint or a refusal is put into words, what's drawn, which key does what, or the timer that plays a reshuffle. Nor is it proved that the latest game reaches the disk, or is what's read from it.
+They stop at the game's state, in src/game.stet, and at a save's bytes, in src/save.stet. Nothing is proved about how a reason, a hint or a refusal is put into words, what's drawn, which key does what, or the timer that plays a reshuffle. Nor is it proved that the latest game reaches the disk, or that the file is read back whole.
 
-They say what a call has done if it returns, and not that it can't panic. These are checked as the game runs: indexes and arithmetic that the compiler couldn't prove safe, that there's a free seat for whoever is waiting, and that a hint finds some point from which the route can be won.
+The proof that a refused file stays as it was covers only the start. It doesn't protect a file that you put in the save's place during play, which the game may write over. So quit before you put a backup in place.
+
+The proofs don't rule out a crash. These are checked as the game runs: indexes and arithmetic that the compiler couldn't prove safe, that there's a free seat for whoever is waiting, and that a hint finds some point from which the route can be won.
 
 ## What's only tested
 - That each of the ten routes can be won, that following the hints wins it, and that they name the seat that they point to.
@@ -109,6 +111,7 @@ They say what a call has done if it returns, and not that it can't panic. These 
 - That the game is saved on q, Ctrl-C or a signal, and that a kill loses at most the last second, even while hints are being searched for.
 - That a kill, a power cut or a failing disk in mid-save leaves the save before or the save after, whole. Those are tried on a simulated disk.
 - That a damaged file is refused without a crash, including a save that's cut short anywhere or changed in any one bit.
+- That a damaged file that's moved into the save's place during play is left alone. One that's copied over the save isn't (see REVIEWS.md).
 - That just one copy has a save at a time, even when several start together.
 - The options, the messages and exit codes, and "Not saved".
 - That no two routes share a title, and that a save still opens when the routes change, or if it's from before seats were remembered.
