@@ -1,7 +1,7 @@
 # Notes
 
 ## Open questions about the spec
-- Where should the cursor start if someone else is in a passenger's remembered seat? The ticket doesn't say, and a seat holds one passenger. For now it starts on the free seat nearest the remembered one, with a tie going toward the front.
+None.
 
 ## Rules that must always hold
 1. A seat holds one passenger, and nobody vanishes or turns up in two seats.
@@ -37,7 +37,8 @@
 - After a restart, u or Backspace brings back the old ride and its cursor, at the same stop and step, even if it was finished. An unfinished reshuffle plays on, even if it had been paused. A hint or a refusal doesn't come back.
 - Seating someone lets the old ride go for good, and nothing else does. While there's one to bring back, the key bar says "u undo restart" in place of "u undo" and "r restart".
 - If nobody has been seated, r does nothing.
-- Each route remembers the seat that I last chose for each passenger, and not one that they moved to. The cursor starts there when their turn comes. Only seating them again changes it, even if the seat was taken when their turn came.
+- After a win, Enter goes on to the next route.
+- Each route remembers the seat that I last chose for each passenger, and not one that they moved to. The cursor starts there when their turn comes, or if it's taken, on the free seat nearest to it, with a tie going toward the front. Only seating them again changes it, even if the seat was taken when their turn came.
 - For someone who has never been seated on the route, the cursor starts on the free seat nearest the last one chosen, or on seat 1 for the first in line.
 - Every route is open from the start, and hints and undos cost nothing.
 - A ride waits while the menu or the rules are showing, or the window is too small.
@@ -49,6 +50,7 @@
 - A save is damaged if it isn't a save, is cut short, has had a byte changed, or holds a ride that the rules can't produce, or remembers a seat or a passenger that its route doesn't have. So is a file of over a megabyte, which no save comes near.
 - A missing save is made as the game starts. A file that the player may not write is refused. A good save on a full disk, or in a folder that takes no new files, opens, and shows "Not saved" at the first change. A link is followed, and stays a link.
 - If a save fails during play, the last good one stays, and the menu and the ride show "Not saved" until one works. It's tried again on leaving, and at each change to what's saved, which a pause or a change of page isn't.
-- A save that's deleted during play is made again at the next change. If a file that the game would refuse has taken its place, that's left alone, and the game is "Not saved".
+- A save that's deleted during play is made again at the next change. If I quit with no further change, it stays deleted, since that's how I start over.
+- If a file that the game would refuse has taken the save's place, that's left alone, and the game is "Not saved".
 - If the try on leaving fails, that's said on standard error, and q exits with 1. Ctrl-C and signals exit as they otherwise would. If all is saved already, leaving writes nothing.
 - A saved route is known by its title. If its number of seats, number of stops or tickets differ, it starts afresh, isn't won and remembers no seats. A new route starts afresh, and one that's gone is dropped. If that was the chosen route, the first is chosen.

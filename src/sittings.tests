@@ -3,8 +3,8 @@ import sim
 import tasks
 import extra/tui
 import server/scenarios {
-  HostProcess, main_host, power_loss, read_file_bytes, set_disk_fault, start_command, wait,
-  write_file,
+  HostProcess, main_host, power_loss, read_file_bytes, remove_file, set_disk_fault, start_command,
+  wait, write_file,
 }
 import ./app { App }
 import ./game { SavedRide }
@@ -265,11 +265,16 @@ test "a change is saved within a second, though a key is then held down" {
   })
 }
 
-// Ada's seat is saved, and then the disk fills, so that Bo's isn't.
-fn with_full_disk() -> Sitting {
+fn with_ada_saved() -> Sitting {
   sitting = sit_down()
   _ = sitting.press("\r1")
   wait(1s)
+  sitting
+}
+
+// Ada's seat is saved, and then the disk fills, so that Bo's isn't.
+fn with_full_disk() -> Sitting {
+  sitting = with_ada_saved()
   set_disk_fault(:full)
   expect not sitting.screen().contains("Not saved")
   screen = sitting.press("2")
@@ -315,6 +320,14 @@ test "a full disk doesn't matter if there's nothing new to save" {
     expect sit_down().leave_by("\r1q") == 0
     set_disk_fault(:full, optional: true)
     expect sit_down().leave_by("\r?\rmq") == 0
+  })
+}
+
+test "a save that's deleted during play stays deleted, if nothing changes after that" {
+  at_home(() => {
+    sitting = with_ada_saved()
+    remove_file(home_save)
+    expect sitting.leave_by("mq") == 0 and read_file_bytes(home_save) is none
   })
 }
 
