@@ -1,5 +1,8 @@
 // These tests run the real main, one sitting after another, on a simulated machine.
+import file_details
+import io
 import sim
+import system
 import tasks
 import extra/tui
 import server/scenarios {
@@ -328,6 +331,90 @@ test "a save that's deleted during play stays deleted, if nothing changes after 
     sitting = with_ada_saved()
     remove_file(home_save)
     expect sitting.leave_by("mq") == 0 and read_file_bytes(home_save) is none
+  })
+}
+
+// Makes the save `backup`, in which Sunny Side is won, and returns its bytes.
+fn make_backup() -> List<u8> {
+  expect sit_down("--save backup").leave_by("\r123\r\rq") == 0
+  read_file_bytes("backup") else panic("it wasn't saved")
+}
+
+test "a backup that's moved or copied over the save during play is kept" {
+  at_home(() => {
+    backup = make_backup()
+    sitting = sit_down("--save s")
+    if each(true, false) { io.rename("backup", "s") } else { write_file("s", backup) }
+    if each(true, false) {
+      screen = sitting.press(down)
+      expect screen.contains("Not saved") and screen.contains("Routes won: 0 of 10")
+      expect sitting.leave_by("q") == 1 and sitting.screen().contains("changed")
+    } else {
+      expect sitting.leave_by("q") == 0
+    }
+
+    expect read_file_bytes("s") == backup
+    expect sit_down("--save s").screen().contains("Routes won: 1 of 10")
+  })
+}
+
+test "what a second copy saved, after the first one's save was deleted, is kept" {
+  at_home(() => {
+    first = sit_down()
+    remove_file(home_save)
+    expect sit_down().leave_by("\r123\r\rq") == 0
+    expect first.press(down).contains("Not saved") and first.leave_by("q") == 1
+    expect sit_down().screen().contains("Routes won: 1 of 10")
+  })
+}
+
+test "what's written over the save during play, or added to it, is kept" {
+  at_home(() => {
+    sitting = with_ada_saved()
+    saved = read_file_bytes(home_save) else panic("it wasn't saved")
+    contents = each(copy "hello\n".bytes, concat([saved, "hello\n"]))
+    write_file(home_save, contents)
+    screen = sitting.press("2")
+    expect seats(screen)[1] == "Bo Gloom" and screen.contains("Not saved")
+    expect sitting.leave_by("q") == 1 and sitting.screen().contains("damaged")
+    expect read_file_bytes(home_save) == contents
+  })
+}
+
+test "saving goes on once the file that was in its way is moved aside" {
+  at_home(() => {
+    sitting = with_ada_saved()
+    write_file(home_save, "hello\n")
+    expect sitting.press("2").contains("Not saved")
+    wait(1s)
+    io.rename(home_save, "kept")
+    expect not sitting.press(right).contains("Not saved") and sitting.leave_by("q") == 0
+    expect read_file_bytes("kept") == "hello\n".bytes
+    expect seats(sit_down().press("\r")) == ["Ada Gloom", "Bo Gloom", "", "Cy ▲"]
+  })
+}
+
+type Harmless = copied_back | moved_back | touched | emptied | removed
+
+test "saving goes on if the save is replaced by its own copy, touched, emptied or removed" {
+  at_home(() => {
+    sitting = with_ada_saved()
+    saved = read_file_bytes(home_save) else panic("it wasn't saved")
+    match each(Harmless.all) {
+      :copied_back => write_file(home_save, saved)
+      :moved_back => io.save(home_save, saved)
+      :touched => {
+        now = system.FileTime.of(Clock.now())
+        file_details.set_times(home_save, now, now)
+      }
+      :emptied => write_file(home_save, "")
+      :removed => remove_file(home_save)
+    }
+
+    _ = sitting.press("2")
+    expect sitting.leave_by("q") == 0
+    expect not sitting.process.terminal_output().contains("Not saved")
+    expect seats(sit_down().press("\r")) == ["Ada Gloom", "Bo Gloom", "Cy ▲", ""]
   })
 }
 
