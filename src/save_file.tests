@@ -118,3 +118,70 @@ test "a file that takes the save's place during play is left alone if it would b
   file.write(Save.of(seated([1])))
   expect Fs.files["save"] == Save.of(seated([1])).encode()
 }
+
+type Seat = Int where 0 <= it < 4
+
+type Contents =
+  | last_save
+  | first_save
+  | another_game(Seat)
+  | last_save_with_bit_changed(u16)
+  | last_save_and(List<u8>)
+  | only(List<u8>)
+
+// What the game, or someone in another shell, does to the save.
+type Act = game_saves(Seat) | copy_over(Contents) | move_over(Contents) | remove
+
+fn Contents.bytes(self, first: List<u8>, last: List<u8>) -> List<u8> {
+  match self {
+    :last_save => last
+    :first_save => first
+    :another_game(seat) => Save.of(seated([seat])).encode()
+    :last_save_with_bit_changed(at) => {
+      var changed = copy last
+      changed[Int(at) % last.size] ^= 1
+      changed
+    }
+    :last_save_and(more) => last + more
+    :only(contents) => contents
+  }
+}
+
+fn found_at(path: Path) -> List<u8> {
+  io.read(path) catch io.Error { reason: :missing, .. } { [] }
+}
+
+// Saves, which has to work just if the file is missing, is empty or holds `last`. Returns what the
+// game has then last read or written.
+fn expect_only_its_own_is_replaced(edit file: SaveFile, save: Save, last: List<u8>) -> List<u8> {
+  before = found_at("save")
+  var refusal = ""
+  file.write(save) catch problem { refusal = "{problem}" }
+  if before.is_empty() or before == last {
+    expect refusal == "" and found_at("save") == save.encode()
+    expect open("save") fails :in_use
+    return save.encode()
+  }
+
+  expect found_at("save") == before
+  expect refusal.contains(if Save.decode(before) is none { "damaged" } else { "changed" })
+  last
+}
+
+test "whatever is done to the save, the game writes over just what it last read or wrote" (
+  acts: List<Act>,
+) {
+  var file = open("save").0
+  first = found_at("save")
+  var last = copy first
+  for act in acts + [:game_saves(0)] {
+    match act {
+      :game_saves(seat) => {
+        last = expect_only_its_own_is_replaced(edit file, Save.of(seated([seat])), last)
+      }
+      :copy_over(contents) => file_changes.create("save").add(contents.bytes(first, last))
+      :move_over(contents) => io.save("save", contents.bytes(first, last))
+      :remove => io.remove("save")
+    }
+  }
+}
