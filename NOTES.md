@@ -16,9 +16,10 @@ None.
 10. What a route's tip says will happen does happen on a ride that wins it.
 11. Leaving and coming back gives me exactly the wins and rides that I had, with all that I could undo.
 12. Whatever is in the file, every ride that I'm shown has come from its route's start by the rules.
-13. A save is never left half written, and a file that the game refused is never changed.
+13. A save is never left half written, just one copy has it at a time, and a file that the game refused is never changed.
 14. If I restart a ride and then press only Enter, everyone whom I had seated on it gets the same seat again.
 15. Nobody is seated until I press a key to seat them.
+16. The game never writes over anything but what it last read or wrote there itself.
 
 ## Other rules that a player would notice
 - The seats are in one line, so a neighbor is whoever sits directly ahead or behind.
@@ -51,6 +52,6 @@ None.
 - A missing save is made as the game starts. A file that the player may not write is refused. A good save on a full disk, or in a folder that takes no new files, opens, and shows "Not saved" at the first change. A link is followed, and stays a link.
 - If a save fails during play, the last good one stays, and the menu and the ride show "Not saved" until one works. It's tried again on leaving, and at each change to what's saved, which a pause or a change of page isn't.
 - A save that's deleted during play is made again at the next change. If I quit with no further change, it stays deleted, since that's how I start over.
-- If a file that the game would refuse has taken the save's place, that's left alone, and the game is "Not saved".
+- The save is written only if its file is missing, is empty, or holds exactly what this copy last read or wrote there. Anything else counts as a failed save, and nothing is loaded or merged from it. The reason is "damaged" for a damaged file, and "changed" for a good save, even one that's read-only or that another copy has open. It's "in use" if another copy has taken a file that could otherwise be written.
 - If the try on leaving fails, that's said on standard error, and q exits with 1. Ctrl-C and signals exit as they otherwise would. If all is saved already, leaving writes nothing.
 - A saved route is known by its title. If its number of seats, number of stops or tickets differ, it starts afresh, isn't won and remembers no seats. A new route starts afresh, and one that's gone is dropped. If that was the chosen route, the first is chosen.

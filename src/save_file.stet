@@ -15,19 +15,27 @@ import ./save { Save }
 // A save is a few kilobytes. This keeps a huge file from using up the memory.
 const max_bytes = 1 << 20
 
-pub type Problem = damaged | in_use | failed(system.FsError)
+pub type Problem = damaged | changed | in_use | failed(system.FsError)
 
 pub Problem is Shown {
   fn text(self) -> LogLine {
     match self {
       :damaged => "it's damaged"
+      :changed => "it was changed from outside this game"
       :in_use => "it's in use by another copy of the game"
       :failed(reason) => "{reason}"
     }
   }
 }
 
-pub type SaveFile { path: Path, held: io.File }
+pub type SaveFile {
+  path: Path,
+  held: io.File,
+  // What this copy last read or wrote there.
+  own: List<u8>,
+  // What it was writing when a commit failed, which may still have given the draft its name.
+  maybe_own: List<u8>? = none,
+}
 
 // Takes the save at `name`, which is made if it's missing, and returns the games that are in it.
 pub fn open(name: Path) -> (SaveFile, App) fails Problem {
@@ -39,14 +47,15 @@ pub fn open(name: Path) -> (SaveFile, App) fails Problem {
     path = file_details.resolve_link(name)
     if not io.exists(path) { make(path) }
     held = take_file(path)
-    app = read_games(held)
-    (SaveFile { path, held }, app)
+    own = read_contents(held)
+    app = games_in(own)
+    (SaveFile { path, held, own }, app)
   } catch io.Error(e) {
     fail Problem.failed(e.reason)
   }
 }
 
-// Replaces the save, whole or not at all.
+// Replaces the save, whole or not at all. Anything that this copy didn't put there is left alone.
 pub fn SaveFile.write(edit self, save: Save) fails Problem {
   // The draft takes the save's place only once it has been written in full.
   claim before file_changes.PendingFile.commit(draft) {
@@ -56,31 +65,41 @@ pub fn SaveFile.write(edit self, save: Save) fails Problem {
   claim if succeeds { file_changes.PendingFile.commit returned _ }
 
   {
-    // A file that has taken the save's place during play has to pass the same tests as at the
-    // start.
-    if io.exists(@path) and not is_at(@held, @path) {
-      found = take_file(@path)
-      _ = read_games(found)
-      @held = found
+    if io.exists(@path) {
+      @recognize(read_contents(file_details.open_regular_file(@path)))
+      if not is_at(@held, @path) { @held = take_file(@path) }
     }
 
+    contents = save.encode()
     file_details.with_parent(@path, (folder, name) => {
       file_changes.with_uncommitted_file_in(folder, name, file_changes.SaveOptions {}, draft => {
         lock(draft.file, :shared)
-        if Disk.write_at(draft.file, 0, save.encode()) is :failed(e) { fail Problem.failed(e) }
+        if Disk.write_at(draft.file, 0, contents) is :failed(e) { fail Problem.failed(e) }
 
-        // A commit that fails may still have given the draft its name.
         draft.commit() catch e {
+          @maybe_own = contents
           @held = hold_file(@path)
           fail e
         }
 
+        (@own, @maybe_own) = (contents, none)
         @held = hold_file(@path)
       })
     })
   } catch io.Error(e) {
     fail Problem.failed(e.reason)
   }
+}
+
+// Fails unless what was found in the save's place is empty, or is this copy's own.
+fn SaveFile.recognize(edit self, found: List<u8>) fails Problem {
+  if found.is_empty() { return }
+  if found != @own and found != @maybe_own {
+    _ = games_in(found)
+    fail Problem.changed
+  }
+
+  (@own, @maybe_own) = (found, none)
 }
 
 fn make(path: Path) {
@@ -121,11 +140,11 @@ fn is_at(file: io.File, path: Path) -> Bool {
     and found.is_same_file(file_details.metadata_of(file))
 }
 
-fn read_games(file: io.File) -> App {
-  contents = file.read_all(max_bytes) catch io.Error { reason: :too_large, .. } {
-    fail Problem.damaged
-  }
+fn read_contents(file: io.File) -> List<u8> {
+  file.read_all(max_bytes) catch io.Error { reason: :too_large, .. } { fail Problem.damaged }
+}
 
+fn games_in(contents: [u8]) -> App {
   if contents.is_empty() { return App.new() }
   Save.decode(contents)?.restore(routes) else fail Problem.damaged
 }

@@ -75,6 +75,18 @@ test "whichever call fails in a write, the save is whole, and the next write wor
   expect open("save").1 == seated([2])
 }
 
+test "wherever the disk goes away in two writes running, the game still knows its own save" {
+  var file = saved_at("save", seated([0]))
+  for seat in [1, 2] {
+    Fs.failing_calls = [each(0..60)] + List.filled(60, 0)
+    file.write(Save.of(seated([seat]))) catch _ {}
+    Fs.failing_calls = []
+  }
+
+  file.write(Save.of(seated([3])))
+  expect Fs.files["save"] == Save.of(seated([3])).encode()
+}
+
 test "whichever change to the disk fails in a write, the save is still in use" {
   var file = saved_at("save", seated([0]))
   Fs.failing_changes = [each(0..12)]
@@ -102,21 +114,23 @@ test "a save that's removed during play is made again, unless another copy has t
   expect open("save") fails :in_use
 
   io.remove("save")
-  second = saved_at("save", seated([2]))
-  expect first.write(Save.of(seated([3]))) fails :in_use
+  (seat, problem) = each((1, Problem.in_use), (2, Problem.changed))
+  second = saved_at("save", seated([seat]))
+  expect first.write(Save.of(seated([3]))) fails problem
   _ = take second
-  expect open("save").1 == seated([2])
+  expect open("save").1 == seated([seat])
 }
 
-test "a file that takes the save's place during play is left alone if it would be refused" {
+test "a file that takes the save's place during play is left alone, damaged or not" {
   var file = saved_at("save", seated([0]))
   io.save("save", "hello")
   expect file.write(Save.of(seated([1]))) fails :damaged
   expect Fs.files["save"] == "hello".bytes
 
   io.save("save", Save.of(seated([2])).encode())
-  file.write(Save.of(seated([1])))
-  expect Fs.files["save"] == Save.of(seated([1])).encode()
+  file_details.chmod("save", each(0o600, 0o400))
+  expect file.write(Save.of(seated([1]))) fails :changed
+  expect Fs.files["save"] == Save.of(seated([2])).encode()
 }
 
 type Seat = Int where 0 <= it < 4
