@@ -418,6 +418,36 @@ test "saving goes on if the save is replaced by its own copy, touched, emptied o
   })
 }
 
+test "a save that's moved during play is followed through the link that's left behind" {
+  at_home(() => {
+    sitting = sit_down("--save s")
+    _ = sitting.press("\r")
+    io.make_folders("sync")
+    io.rename("s", "sync/t")
+    file_details.make_symlink("sync/t", "s")
+    _ = sitting.press("123\r\r")
+    wait(1s)
+    expect refusal("--save s").contains("in use") and refusal("--save sync/t").contains("in use")
+    expect sitting.leave_by("q") == 0
+    expect not sitting.process.terminal_output().contains("Not saved")
+    expect file_details.link_target("s") == "sync/t".bytes
+    expect sit_down("--save s").screen().contains("Routes won: 1 of 10")
+  })
+}
+
+test "a link to a backup that takes the save's place is kept, and so is the backup" {
+  at_home(() => {
+    backup = make_backup()
+    sitting = sit_down("--save s")
+    _ = sitting.press("\r")
+    io.remove("s")
+    file_details.make_symlink("backup", "s")
+    expect sitting.press("1").contains("Not saved")
+    expect sitting.leave_by("23\r\rq") == 1 and sitting.screen().contains("changed")
+    expect file_details.link_target("s") == "backup".bytes and read_file_bytes("backup") == backup
+  })
+}
+
 test "whatever fails during play, the save opens, and holds the game as it was at some moment" {
   set_time_limit(120s)
   at_home(() => {
