@@ -144,7 +144,13 @@ type Contents =
   | only(List<u8>)
 
 // What the game, or someone in another shell, does to the save.
-type Act = game_saves(Seat) | copy_over(Contents) | move_over(Contents) | remove
+type Act =
+  | game_saves(Seat)
+  | copy_over(Contents)
+  | move_over(Contents)
+  | remove
+  | move_away_and_link
+  | link_to(Contents?)
 
 fn Contents.bytes(self, first: List<u8>, last: List<u8>) -> List<u8> {
   match self {
@@ -165,12 +171,28 @@ fn found_at(path: Path) -> List<u8> {
   io.read(path) catch io.Error { reason: :missing, .. } { [] }
 }
 
+// Every link and file in the folder, apart from the file that the save's name leads to.
+fn bystanders() -> Map<Text, List<u8>> {
+  var found = Map<Text, List<u8>>()
+  for entry in io.list(".") {
+    path: Path = "./{entry.name}"
+    if entry.stat.kind is :link {
+      found[entry.name] = file_details.link_target(path)
+    } else if not io.is_same_file(path, "save") {
+      found[entry.name] = io.read(path)
+    }
+  }
+
+  found
+}
+
 // Saves, which has to work just if the file is missing, is empty or holds `last`. Returns what the
 // game has then last read or written.
 fn expect_only_its_own_is_replaced(edit file: SaveFile, save: Save, last: List<u8>) -> List<u8> {
-  before = found_at("save")
+  (before, others) = (found_at("save"), bystanders())
   var refusal = ""
   file.write(save) catch problem { refusal = "{problem}" }
+  expect bystanders() == others
   if before.is_empty() or before == last {
     expect refusal == "" and found_at("save") == save.encode()
     expect open("save") fails :in_use
@@ -183,19 +205,34 @@ fn expect_only_its_own_is_replaced(edit file: SaveFile, save: Save, last: List<u
 }
 
 test "whatever is done to the save, the game writes over just what it last read or wrote" (
+  starts_as_link: Bool,
   acts: List<Act>,
 ) {
+  if starts_as_link { file_details.make_symlink("first", "save") }
   var file = open("save").0
   first = found_at("save")
   var last = copy first
-  for act in acts + [:game_saves(0)] {
+  for index, act in acts + [:game_saves(0)] {
+    elsewhere = system.any_path("other {index}")
     match act {
       :game_saves(seat) => {
         last = expect_only_its_own_is_replaced(edit file, Save.of(seated([seat])), last)
       }
       :copy_over(contents) => file_changes.create("save").add(contents.bytes(first, last))
-      :move_over(contents) => io.save("save", contents.bytes(first, last))
+      :move_over(contents) => {
+        io.save(elsewhere, contents.bytes(first, last))
+        io.rename(elsewhere, "save")
+      }
       :remove => io.remove("save")
+      :move_away_and_link => {
+        if io.exists("save") { io.rename("save", elsewhere) }
+        file_details.make_symlink(elsewhere, "save")
+      }
+      :link_to(contents) => {
+        if contents is some(held) { io.save(elsewhere, held.bytes(first, last)) }
+        io.remove("save")
+        file_details.make_symlink(elsewhere, "save")
+      }
     }
   }
 }
