@@ -29,7 +29,8 @@ pub Problem is Shown {
 }
 
 pub type SaveFile {
-  path: Path,
+  // As the player gave it. Where it leads can change during play.
+  name: Path,
   held: io.File,
   // What this copy last read or wrote there.
   own: List<u8>,
@@ -49,7 +50,7 @@ pub fn open(name: Path) -> (SaveFile, App) fails Problem {
     held = take_file(path)
     own = read_contents(held)
     app = games_in(own)
-    (SaveFile { path, held, own }, app)
+    (SaveFile { name, held, own }, app)
   } catch io.Error(e) {
     fail Problem.failed(e.reason)
   }
@@ -65,25 +66,26 @@ pub fn SaveFile.write(edit self, save: Save) fails Problem {
   claim if succeeds { file_changes.PendingFile.commit returned _ }
 
   {
-    if io.exists(@path) {
-      @recognize(read_contents(file_details.open_regular_file(@path)))
-      if not is_at(@held, @path) { @held = take_file(@path) }
+    path = file_details.resolve_link(@name)
+    if io.exists(path) {
+      @recognize(read_contents(file_details.open_regular_file(path)))
+      if not is_at(@held, path) { @held = take_file(path) }
     }
 
     contents = save.encode()
-    file_details.with_parent(@path, (folder, name) => {
+    file_details.with_parent(path, (folder, name) => {
       file_changes.with_uncommitted_file_in(folder, name, file_changes.SaveOptions {}, draft => {
         lock(draft.file, :shared)
         if Disk.write_at(draft.file, 0, contents) is :failed(e) { fail Problem.failed(e) }
 
         draft.commit() catch e {
           @maybe_own = contents
-          @held = hold_file(@path)
+          @held = hold_file(path)
           fail e
         }
 
         (@own, @maybe_own) = (contents, none)
-        @held = hold_file(@path)
+        @held = hold_file(path)
       })
     })
   } catch io.Error(e) {

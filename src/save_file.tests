@@ -133,6 +133,27 @@ test "a file that takes the save's place during play is left alone, damaged or n
   expect Fs.files["save"] == Save.of(seated([2])).encode()
 }
 
+test "a link that's removed during play no longer leads the game to its file" {
+  file_details.make_symlink("first", "save")
+  var file = saved_at("save", seated([0]))
+  io.remove("save")
+  file.write(Save.of(seated([1])))
+  expect Fs.files["first"] == Save.of(seated([0])).encode()
+  expect Fs.files["save"] == Save.of(seated([1])).encode()
+}
+
+test "behind a longer chain of links than the system follows, a save fails and changes nothing" {
+  var file = saved_at("save", seated([0]))
+  for index in 0..41 {
+    next = system.any_path("link {index}")
+    io.rename("save", next)
+    file_details.make_symlink(next, "save")
+  }
+
+  expect file.write(Save.of(seated([1]))) fails :failed(_)
+  expect Fs.files == Map.of_pairs([("link 0", Save.of(seated([0])).encode())])
+}
+
 type Seat = Int where 0 <= it < 4
 
 type Contents =
@@ -151,6 +172,9 @@ type Act =
   | remove
   | move_away_and_link
   | link_to(Contents?)
+
+// Any more could chain more links than the system follows, which has a test of its own.
+type Acts = List<Act> where it.size < 40
 
 fn Contents.bytes(self, first: List<u8>, last: List<u8>) -> List<u8> {
   match self {
@@ -206,7 +230,7 @@ fn expect_only_its_own_is_replaced(edit file: SaveFile, save: Save, last: List<u
 
 test "whatever is done to the save, the game writes over just what it last read or wrote" (
   starts_as_link: Bool,
-  acts: List<Act>,
+  acts: Acts,
 ) {
   if starts_as_link { file_details.make_symlink("first", "save") }
   var file = open("save").0
