@@ -20,6 +20,8 @@ const left = "\x1b[D"
 const right = "\x1b[C"
 const down = "\x1b[B"
 const ctrl_c = "\x03"
+const ctrl_z = "\x1a"
+const leave_screen = "\x1b[?1049l"
 const home_save = "/home/pat/.moods-on-the-bus"
 
 fn at_home(scene: fn()) {
@@ -247,8 +249,7 @@ test "the steps of a reshuffle that plays by itself are saved too" {
     first = sit_down()
     _ = first.press("\r123")
     wait(2500ms)
-    first.process.signal(:kill)
-    wait(10ms)
+    first.kill()
     expect seats(sit_down().press("\r")) == ["Ada Gloom", "Bo Cheer", "Cy Cheer", ""]
   })
 }
@@ -262,9 +263,67 @@ test "a change is saved within a second, though a key is then held down" {
       _ = first.press("u")
     }
 
-    first.process.signal(:kill)
-    wait(10ms)
+    first.kill()
     expect seats(sit_down().press("\r"))[..2] == ["Ada Gloom", "Bo Gloom"]
+  })
+}
+
+// Types the keys and Ctrl-Z, and leaves the game suspended for five seconds. A scene's terminal
+// lets its other tasks run on, so this stops it as soon as it gives the screen back, as a real one
+// does.
+fn Sitting.suspend_after(self, keys: Str) {
+  @process.type_text("{keys}{ctrl_z}")
+  for _ in 0..5000 {
+    if @process.terminal_output().ends_with(leave_screen) { break }
+    wait(1ms)
+  }
+
+  @process.signal(:stop)
+  wait(5s)
+  expect @screen().is_blank() and @process.exit_code() is none
+}
+
+// Does what `fg` does, and returns what's then on the screen.
+fn Sitting.resume(self) -> Text {
+  @process.signal(:cont)
+  wait(1100ms)  // A scene's terminal takes up to a second.
+  @screen()
+}
+
+fn Sitting.kill(self) {
+  @process.signal(:kill)
+  wait(10ms)
+}
+
+test "seats that come with Ctrl-Z are saved, though the suspended game is killed" {
+  at_home(() => {
+    first = sit_down()
+    _ = first.press("\r")
+    first.suspend_after("12")
+    first.kill()
+    expect seats(sit_down().press("\r")) == ["Ada Gloom", "Bo Gloom", "Cy ▲", ""]
+  })
+}
+
+test "so is a seat that comes between a hint and Ctrl-Z" {
+  at_home(() => {
+    first = sit_down()
+    _ = first.press("{to_route(10)}12")
+    first.suspend_after("h3")
+    first.kill()
+    screen = sit_down().press("\r")
+    expect seats(screen)[2].starts_with("Cy") and screen.contains("Paused")
+  })
+}
+
+test "a suspended game plays on, and is saved, once it's resumed" {
+  at_home(() => {
+    arguments = each("", "--no-save")
+    first = sit_down(arguments)
+    first.suspend_after("\r12")
+    expect seats(first.resume()) == ["Ada Gloom", "Bo Gloom", "Cy ▲", ""]
+    expect first.press("3\r\r").contains("Ding ding!") and first.leave_by("q") == 0
+    expect sit_down().screen().contains("Routes won: 1 of 10") == arguments.is_empty()
   })
 }
 
@@ -314,6 +373,25 @@ test "leaving tries again, even with no new change" {
     sitting = with_full_disk()
     set_disk_fault(:ok)
     expect sitting.leave_by("q") == 0
+    expect seats(sit_down().press("\r")) == ["Ada Gloom", "Bo Gloom", "Cy ▲", ""]
+  })
+}
+
+test "if the save at Ctrl-Z fails, the game is suspended anyway, and says so once it's resumed" {
+  at_home(() => {
+    sitting = with_ada_saved()
+    set_disk_fault(:full)
+    sitting.suspend_after("2")
+    expect sitting.resume().contains("Not saved")
+  })
+}
+
+test "Ctrl-Z tries again, even with no new change" {
+  at_home(() => {
+    first = with_full_disk()
+    set_disk_fault(:ok)
+    first.suspend_after("")
+    first.kill()
     expect seats(sit_down().press("\r")) == ["Ada Gloom", "Bo Gloom", "Cy ▲", ""]
   })
 }

@@ -15,9 +15,8 @@ fn wait_for(terminal: net.Conn, edit screen: tui.Pane, text: Str) {
   }
 }
 
-// Starts the game, and lets `play` type into it.
-fn sit_down<E>(play: fn(exec.Child, net.Conn) fails E) {
-  program = settings.program("PROGRAM") else panic("PROGRAM isn't set")
+// Runs the command that starts the game, and lets `play` type into it.
+fn sit_down<E>(command: exec.Command, play: fn(exec.Child, net.Conn) fails E) {
   options = exec.Start {
     input: :terminal,
     output: :terminal,
@@ -28,7 +27,7 @@ fn sit_down<E>(play: fn(exec.Child, net.Conn) fails E) {
     input_permit: exec.any_input(),
   }
 
-  :started(child) = exec.start(program, options) else panic("it didn't start")
+  :started(child) = exec.start(command, options) else panic("it didn't start")
   terminal = Exec.stream(child, :input) else panic("it has no terminal")
   play(child, terminal)
 }
@@ -102,8 +101,33 @@ fn come_back(child: exec.Child, terminal: net.Conn) {
   quit(child, terminal)
 }
 
+// Cy's seat and Ctrl-Z both come while a hint is being searched for.
+fn get_suspended(_child: exec.Child, terminal: net.Conn) {
+  var screen = tui.Pane.new(80, 24, 0)
+  wait_for(terminal, edit screen, "Routes won: 1 of 10")
+  terminal.add("\r".bytes)
+  wait_for(terminal, edit screen, "Cy boards")
+  terminal.add("h3\x1a".bytes)
+  wait_for(terminal, edit screen, "Killed while suspended")
+}
+
+fn come_back_to_reshuffle(child: exec.Child, terminal: net.Conn) {
+  var screen = tui.Pane.new(80, 24, 0)
+  wait_for(terminal, edit screen, "Routes won: 1 of 10")
+  terminal.add("\r".bytes)
+  wait_for(terminal, edit screen, "Paused")
+  quit(child, terminal)
+}
+
+// With -m, a shell goes on to its next command when a job is suspended.
+const kill_once_suspended =
+  `set -m; "$PROGRAM"; kill -9 %1 && sleep 1 && echo Killed while suspended`
+
 fn main() {
-  sit_down(play_first_sitting)
-  sit_down(get_killed)
-  sit_down(come_back)
+  program = settings.program("PROGRAM") else panic("PROGRAM isn't set")
+  sit_down(program, play_first_sitting)
+  sit_down(program, get_killed)
+  sit_down(program, come_back)
+  sit_down(exec.any_shell("sh", kill_once_suspended), get_suspended)
+  sit_down(program, come_back_to_reshuffle)
 }
