@@ -4,6 +4,7 @@ import io
 import sim
 import system
 import tasks
+import extra/term_ui as ui
 import extra/tui
 import server/scenarios {
   HostProcess, main_host, power_loss, read_file_bytes, remove_file, set_disk_fault, start_command,
@@ -13,6 +14,7 @@ import ./app { App }
 import ./game { SavedRide }
 import ./main
 import ./save { Save }
+import ./view
 
 with scenarios
 
@@ -324,6 +326,52 @@ test "a suspended game plays on, and is saved, once it's resumed" {
     expect seats(first.resume()) == ["Ada Gloom", "Bo Gloom", "Cy ▲", ""]
     expect first.press("3\r\r").contains("Ding ding!") and first.leave_by("q") == 0
     expect sit_down().screen().contains("Routes won: 1 of 10") == arguments.is_empty()
+  })
+}
+
+// What the save has to hold after these keys, going by the view alone.
+fn save_after(keys: [Text]) -> List<u8> {
+  var app = App.new(), session = ui.Session.new((80, 24))
+  for key in keys + [""] {
+    _ = session.render((edit provider) => with ui.View = edit provider { view.show(edit app) })
+    session.send_keys(key)
+  }
+
+  Save.of(app).encode()
+}
+
+// These are over before a reshuffle takes a step by itself.
+type Presses = List<(u8, Pause)> where it.size <= 6
+type Pause = Int where 0 <= it <= 150
+
+type Stop = quits | interrupts | suspends
+
+test "however the game is stopped, and however soon, every key before that is saved" (
+  presses: Presses,
+  stop: Stop,
+  is_disk_slow: Bool,
+) {
+  set_time_limit(120s)
+  choices = ["1", "2", "3", "4", "\r", "u", "r", left, right]
+  at_home(() => {
+    sitting = sit_down()
+    if is_disk_slow { set_disk_fault(:slow(40ms), optional: true) }
+    var keys: List<Text> = ["\r"]
+    sitting.process.type_text("\r")
+    for (choice, pause) in presses {
+      key = choices[choice % choices.size]
+      keys.push(key)
+      if pause > 0 { wait(Duration.from_ms(pause)) }
+      sitting.process.type_text(key)
+    }
+
+    match stop {
+      :quits => expect sitting.leave_by("q") == 0
+      :interrupts => expect sitting.leave_by(ctrl_c) == 130
+      :suspends => sitting.suspend_after("")
+    }
+
+    expect read_file_bytes(home_save) == save_after(keys)
   })
 }
 
