@@ -20,6 +20,7 @@ None.
 14. If I restart a ride and then press only Enter, everyone whom I had seated on it gets the same seat again.
 15. Nobody is seated until I press a key to seat them.
 16. The game never writes over anything but what it last read or wrote there itself.
+17. A kill loses at most the last second, even if I had suspended the game by Ctrl-Z.
 
 ## Other rules that a player would notice
 - The seats are in one line, so a neighbor is whoever sits directly ahead or behind.
@@ -46,12 +47,12 @@ None.
 - The game opens on the menu, with the route that was last chosen. Each ride is at the same stop and step, with the same cursor and reasons, and a restart can still be undone. A win stays ticked, even if its ride was undone or restarted.
 - The remembered seats are saved. A save from before they were remembered gives the seats of each ride, or of the ride behind its restart, and its cursor stays where it was left.
 - An unfinished reshuffle comes back from a save paused. One that was behind a restart plays on when that's undone, as it always does. A hint or a refusal isn't saved.
-- The game is saved on q, Ctrl-C, a closed terminal or a signal to stop. A kill loses at most the last second.
+- The game is saved on q, Ctrl-C, a closed terminal or a signal to stop. Ctrl-Z waits for all that was pressed before it to be saved. If that fails, the game is suspended anyway.
 - A save that's damaged, in use, or can't be read or made stops the game from starting. It exits with 1, and prints one line with the file's name, what's wrong, and that `--no-save` plays without it. With no home folder and neither option, the line says that in place of a name.
 - A save is damaged if it isn't a save, is cut short, has had a byte changed, or holds a ride that the rules can't produce, or remembers a seat or a passenger that its route doesn't have. So is a file of over a megabyte, which no save comes near.
 - A missing save is made as the game starts. A file that the player may not write is refused. A good save on a full disk, or in a folder that takes no new files, opens, and shows "Not saved" at the first change.
 - A link is followed, and stays a link. Each save goes where the name leads at that moment, so a link may be made, changed or removed during play.
-- If a save fails during play, the last good one stays, and the menu and the ride show "Not saved" until one works. It's tried again on leaving, and at each change to what's saved, which a pause or a change of page isn't.
+- If a save fails during play, the last good one stays, and the menu and the ride show "Not saved" until one works. It's tried again on leaving, at Ctrl-Z, and at each change to what's saved, which a pause or a change of page isn't.
 - A save that's deleted during play is made again at the next change. If I quit with no further change, it stays deleted, since that's how I start over.
 - The save is written only if its file is missing, is empty, or holds exactly what this copy last read or wrote there. Anything else counts as a failed save, and nothing is loaded or merged from it. The reason is "damaged" for a damaged file, and "changed" for a good save, even one that's read-only or that another copy has open. It's "in use" if another copy has taken a file that could otherwise be written.
 - If the try on leaving fails, that's said on standard error, and q exits with 1. Ctrl-C and signals exit as they otherwise would. If all is saved already, leaving writes nothing.

@@ -52,7 +52,7 @@ The game saves as you play, in the file `.moods-on-the-bus` in your home folder.
 
 You can't give both. **To start over,** quit and delete the save: `rm ~/.moods-on-the-bus`.
 
-If the save is damaged, is in use by another copy, or can't be read or made, the game says so and doesn't start, and the file stays as it was. If a save fails during play, as on a full disk, the last good one stays, and the screen shows "Not saved" until one works. It tries again at each change, and when you leave.
+If the save is damaged, is in use by another copy, or can't be read or made, the game says so and doesn't start, and the file stays as it was. If a save fails during play, as on a full disk, the last good one stays, and the screen shows "Not saved" until one works. It tries again at each change, and when you leave or press Ctrl-Z.
 
 The game writes its save only if the file is missing, is empty, or holds exactly what this copy last read or wrote there. Anything else that you put there during play, such as a backup, stays as it is. You play on with your own game and "Not saved" shows, until you move that file aside. To play from a backup, quit and start again. If the save is a link, even one made during play, all this goes for the file that it leads to. There's one limit: the file is checked as each save begins, so one that arrives in the very instant of a save, before the disk has finished it, may be written over.
 
@@ -108,7 +108,7 @@ The proofs don't rule out a crash. These are checked as the game runs: indexes a
 - That a restart can still be undone after the menu, the rules or another route.
 - That a reshuffle that's set playing waits in full before its next step, and that Space does nothing on a settled bus.
 - That the game keeps up with any key that's held down, on the largest route.
-- That the game is saved on q, Ctrl-C or a signal, and that a kill loses at most the last second, even while hints are being searched for.
+- That the game is saved on q, Ctrl-C or a signal, and that a kill loses at most the last second, even while hints are being searched for, or after Ctrl-Z.
 - That a kill, a power cut or a failing disk in mid-save leaves the save before or the save after, whole. Those are tried on a simulated disk.
 - That a damaged file is refused without a crash, including a save that's cut short anywhere or changed in any one bit.
 - That whatever is copied or moved into the save's place during play is left alone, unless it's empty or the game's own, and that saving goes on once it's gone.

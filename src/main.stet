@@ -31,27 +31,25 @@ const time_to_stop = 5s
 claim before SaveFile.write(_, _) { save_file.open returned _ }
 claim never uses files except [save_file.open, SaveFile.write]
 
-fn run_view(take app: App, screen: terminal.Screen) -> ui.Ending {
-  with ScreenIo = screen.io() {
-    // Without the mouse, the terminal can still select text.
-    ui.run(
-      edit app,
-      ui.Options { uses_mouse: false, redraw_on: autosave.tried },
-      (edit draft, edit provider) => with ui.View = edit provider {
-        draft.is_save_failing = Autosave.problem() is not none
-        view.show(edit draft)
-        Autosave.offer(Save.of(draft))
-      },
-    )
-  }
+fn run_view(take app: App) -> ui.Ending {
+  // Without the mouse, the terminal can still select text.
+  ui.run(
+    edit app,
+    ui.Options { uses_mouse: false, redraw_on: autosave.tried },
+    (edit draft, edit provider) => with ui.View = edit provider {
+      draft.is_save_failing = Autosave.problem() is not none
+      view.show(edit draft)
+      Autosave.offer(Save.of(draft))
+    },
+  )
 }
 
 // Takes over the terminal, runs the view until it ends, and then puts the terminal back. The last
 // save comes before that, so that a second Ctrl-C can't cut it short.
 fn run_on_screen(app: App, take file: SaveFile?) -> ui.Ending {
-  (ending, received) = terminal.full_screen(time_to_stop, screen => {
-    edit held = file else return run_view(app, screen)
-    autosave.during(edit held, () => run_view(app, screen))
+  (ending, received) = terminal.full_screen(time_to_stop, screen => with ScreenIo = screen.io() {
+    edit held = file else return run_view(app)
+    autosave.during(edit held, () => with ScreenIo = autosave.SavingScreen {} { run_view(app) })
   })
 
   // If a signal stopped the program, it exits by that signal once main has returned.

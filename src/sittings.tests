@@ -329,6 +329,18 @@ test "a suspended game plays on, and is saved, once it's resumed" {
   })
 }
 
+test "a signal to stop that comes while Ctrl-Z waits for the disk ends the game, and loses nothing" {
+  at_home(() => {
+    first = sit_down()
+    set_disk_fault(:slow(100ms))
+    _ = first.press("\r12{ctrl_z}")
+    first.process.signal(:term)
+    expect first.process.wait_for_exit(900ms) is not none
+    set_disk_fault(:ok)
+    expect seats(sit_down().press("\r")) == ["Ada Gloom", "Bo Gloom", "Cy ▲", ""]
+  })
+}
+
 // What the save has to hold after these keys, going by the view alone.
 fn save_after(keys: [Text]) -> List<u8> {
   var app = App.new(), session = ui.Session.new((80, 24))
