@@ -255,6 +255,14 @@ test "undo takes back one seat at a time, even from a later stop" {
   expect player.press("1") == second and player.press("\x7f") == start
 }
 
+test "Backspace takes back a seat or a restart, even if it comes as Ctrl-H" {
+  var player = on_route(1)
+  start = player.screen()
+  expect player.press("1\x08") == start and not start.contains("Hint")
+  _ = player.press("314r\x08")
+  expect player.seats() == ["Bo Gloom", "", "Ada Gloom", "Cy Cheer"]
+}
+
 test "r starts the route again, with the cursor on the first seat that was chosen" {
   var player = on_route(3)
   start = player.press(right.repeat(3))
