@@ -542,6 +542,29 @@ test "no keys crash the game or push text off the screen" (route: RouteNumber, c
   }
 }
 
+// Each key that terminals send in two ways.
+const spellings = [
+  ("\x7f", "\x08"),
+  ("\r", "\x1bOM"),
+  (up, "\x1bOA"),
+  (down, "\x1bOB"),
+  (right, "\x1bOC"),
+  (left, "\x1bOD"),
+]
+
+test "a key does the same however the terminal sends it, wherever it's pressed" (
+  route: RouteNumber,
+  choices: List<u8>,
+) {
+  set_time_limit(120s)
+  keys = spellings + ["1", "2", "3", "4", "r", "m", "?"].map(key => (key, key))
+  var player = on_route(route), other = on_route(route)
+  for choice in choices {
+    (key, other_key) = keys[choice % keys.size]
+    expect player.press(key) == other.press(other_key) and player.app == other.app
+  }
+}
+
 // Holds a key down for ten seconds, at 30 repeats a second, and fails the test if the game needs
 // longer than that to take them. A test counts CPU time in steps, so any machine gives one result.
 // By that count a single hint takes over three seconds, so a much shorter hold won't do.
