@@ -37,6 +37,7 @@ None.
 - Enter both skips a reshuffle and drives on. After one Enter too many, u and then Enter plays that stop again.
 - In a reshuffle, Space pauses it or sets it playing, and the key bar says which. It takes no step itself, and the next step comes after the usual wait, in full. On a settled bus it does nothing, so a pause that comes late can't drive off.
 - After a restart, u or Backspace brings back the old ride and its cursor, at the same stop and step, even if it was finished. An unfinished reshuffle plays on, even if it had been paused. A hint or a refusal doesn't come back.
+- Ctrl-H does just what Backspace does, since some terminals send that for it.
 - Seating someone lets the old ride go for good, and nothing else does. While there's one to bring back, the key bar says "u undo restart" in place of "u undo" and "r restart".
 - If nobody has been seated, r does nothing.
 - After a win, Enter goes on to the next route.

@@ -236,6 +236,11 @@ fn prompt(game: Game) -> List<Run> {
 
 fn is_confirmed() -> Bool { ui.is_pressed(:enter) or ui.is_pressed(:char(' ')) }
 
+// Some terminals send Backspace as Ctrl-H.
+fn is_backspace() -> Bool {
+  ui.is_pressed(:backspace) or ui.is_pressed(:char('h'), mods: :ctrl)
+}
+
 fn ride_keys(edit game: Game) {
   undo_keys = if game.can_undo_restart() { "u:undo restart" } else { "u:undo  r:restart" }
   key_bar("{phase_keys(game)}  {undo_keys}  m:menu  ?:rules  q:quit")
@@ -259,7 +264,7 @@ fn ride_keys(edit game: Game) {
     :finished => {}
   }
 
-  if ui.is_pressed(:char('u')) or ui.is_pressed(:backspace) { game.undo() }
+  if ui.is_pressed(:char('u')) or is_backspace() { game.undo() }
   if ui.is_pressed(:char('r')) { game.restart() }
 }
 
