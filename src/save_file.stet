@@ -44,6 +44,10 @@ pub fn open(name: Path) -> (SaveFile, App) fails Problem {
   // one.
   claim never uses files except [files.read, io.save_new_private, io.open_to_write, Disk.lock]
 
+  claim if succeeds {
+    last read_contents returned found and result.0.own == found and result.0.maybe_own is none
+  }
+
   {
     path = file_details.resolve_link(name)
     if not io.exists(path) { make(path) }
@@ -64,6 +68,20 @@ pub fn SaveFile.write(edit self, save: Save) fails Problem {
   }
 
   claim if succeeds { file_changes.PendingFile.commit returned _ }
+
+  // It takes the place of nothing but an empty file or this copy's own.
+  claim before file_changes.PendingFile.commit(_) {
+    last io.exists returned false
+      or (last read_contents returned found and (found.is_empty() or (old self).is_own(found)))
+  }
+
+  // Nothing becomes this copy's own but what it writes.
+  claim every contents: List<u8> {
+    if @is_own(contents) { Save.decode(contents) == save or (old self).is_own(contents) }
+  }
+
+  // Once a save has worked, no earlier one counts.
+  claim if succeeds { Save.decode(@own) == save and @maybe_own is none }
 
   {
     path = file_details.resolve_link(@name)
@@ -149,4 +167,8 @@ fn read_contents(file: io.File) -> List<u8> {
 fn games_in(contents: [u8]) -> App {
   if contents.is_empty() { return App.new() }
   Save.decode(contents)?.restore(routes) else fail Problem.damaged
+}
+
+spec fn SaveFile.is_own(self, contents: List<u8>) -> Bool {
+  contents == @own or contents == @maybe_own
 }
