@@ -92,10 +92,10 @@ These hold for any route and any choices.
 - Whatever a save holds, every ride that it gives has come from its route's start by the rules, and so has any ride behind a restart.
 - When a save opens in a version with other routes, a route keeps its game if its title, numbers of seats and stops, and tickets are the same. Any other starts afresh, isn't won and remembers no seats. The chosen route is the one with the saved title, or else the first.
 - Opening a save changes no file that's there, and nothing else writes to a file unless a save has opened. So a file that's refused at the start stays as it was.
-- A save goes ahead only if the game has just found the file missing, empty, or holding exactly what this copy last read or wrote. After a save that the disk failed to finish, both that save and the one before it count as the game's own.
+- A save goes ahead only if the game has just found the file missing, empty, or holding this copy's own save. That's the one that it opened or last saved, or one that it has since tried to save and the disk failed to finish.
 
 ## Where the proofs stop
-They stop at the game's state, in src/game.stet, and at a save's bytes, in src/save.stet. Nothing is proved about how a reason, a hint or a refusal is put into words, what's drawn, which key does what, or the timer that plays a reshuffle. Nor is it proved that the latest game reaches the disk, that the file is read back whole, or that the file which the game checks before a save is the one that it then replaces.
+They stop at the game's state, in src/game.stet, at a save's bytes, in src/save.stet, and at when the file may be replaced, in src/save_file.stet. Nothing is proved about how a reason, a hint or a refusal is put into words, what's drawn, which key does what, or the timer that plays a reshuffle. Nor is it proved that the latest game reaches the disk, that the file is read back whole, or that the file which the game checks before a save is the one that it then replaces.
 
 The proofs don't rule out a crash. These are checked as the game runs: indexes and arithmetic that the compiler couldn't prove safe, that there's a free seat for whoever is waiting, and that a hint finds some point from which the route can be won.
 
