@@ -179,6 +179,40 @@ test "the game is saved when it's asked to stop, or its terminal is closed" {
   })
 }
 
+fn mode_of(path: Path) -> Int? { file_details.metadata(path, follow: false)?.mode }
+
+test "a new save is private, a save keeps the mode that it's given, and nothing is left beside it" {
+  at_home(() => {
+    expect sit_down("--save /home/pat/s").leave_by("\r1q") == 0
+    expect mode_of("/home/pat/s") == 0o600
+    file_details.chmod("/home/pat/s", 0o640)
+    expect sit_down("--save /home/pat/s").leave_by("\r2q") == 0
+    expect mode_of("/home/pat/s") == 0o640 and io.list_names("/home/pat") == [".profile", "s"]
+    expect seats(sit_down("--save /home/pat/s").press("\r"))[1] == "Bo Gloom"
+  })
+}
+
+// The built game wrote this, with these ten routes, after Enter, 3, 1, 4, r, Enter, u and q.
+const golden_save: [u8] = embed "golden/remembered_seats.save"
+
+test "the same keys write the same bytes as in an earlier build" {
+  at_home(() => {
+    expect sit_down("--save s").leave_by("\r314r\ruq") == 0
+    expect read_file_bytes("s") == golden_save
+  })
+}
+
+test "an earlier build's save opens, with the seats that it remembers" {
+  at_home(() => {
+    write_file("s", golden_save)
+    sitting = sit_down("--save s")
+    screen = sitting.press("\r")
+    expect seats(screen) == ["", "", "Ada ▲", ""] and screen.contains("u undo  r restart")
+    expect seats(sitting.press("\r")) == ["Bo ▲", "", "Ada Gloom", ""]
+    expect seats(sitting.press("\r")) == ["Bo Gloom", "", "Ada Gloom", "Cy ▲"]
+  })
+}
+
 test "a damaged save stops the game from starting, and isn't changed" {
   at_home(() => {
     expect sit_down().leave_by("{to_route(10)}563\r\r7q") == 0

@@ -7,6 +7,9 @@ const left = "\x1b[D"
 const right = "\x1b[C"
 const down = "\x1b[B"
 const up = "\x1b[A"
+const home = "\x1b[H"
+const end = "\x1b[F"
+const escape = "\x1b"
 
 type Player { app: App, session: ui.Session }
 
@@ -42,6 +45,15 @@ fn Player.press(edit self, keys: Str) -> Text {
 fn Player.wait(edit self, time: Duration) -> Text {
   @session.advance(time)
   @screen()
+}
+
+// Presses each key in turn, and expects the screen and every game to stay as they are.
+fn Player.expect_ignored(edit self, keys: [Str]) {
+  (screen, app) = (@screen(), copy @app)
+  for key in keys {
+    expect (key, @press(key)) == (key, screen)
+    expect @app == app and not @session.has_quit()
+  }
 }
 
 test "the reshuffle plays out one step at a time" {
@@ -388,6 +400,47 @@ test "if the remembered seat is taken, the nearest free one is offered, and it's
   expect player.offer_after("132r3") == "Bo 2"
 }
 
+test "Space opens a route from the menu, and goes on to the next after a win" {
+  var player = at_menu()
+  expect player.press(" ").starts_with(" Sunny Side") and player.offer() == "Ada 1"
+  expect player.press("123\r\r").contains("Ding ding!")
+  screen = player.press(" ")
+  expect screen.starts_with(" Cold Shoulder") and screen.contains("Ada boards in Temper")
+}
+
+test "the rules ignore a ride's keys, and Space, Esc or ? closes them" {
+  var player = on_route(1)
+  riding = player.press("1{right}")
+  expect player.press("?").contains("How to play")
+  player.expect_ignored(["2", "u", "r", "h", "m"])
+  expect player.press(each(" ", escape, "?")) == riding
+  expect player.seats() == ["Ada Gloom", "", "", ""] and player.offer() == "Bo 3"
+}
+
+test "the menu's choice stops at both ends, which Home and End go to, and a digit doesn't move it" {
+  var player = at_menu()
+  first = player.screen()
+  player.expect_ignored([up, "3"])
+  expect player.press(end).contains(routes[9].tip) and player.app.selected == 9
+  player.expect_ignored([down])
+  expect player.press(home) == first and player.app.selected == 0
+}
+
+test "a lost ride ignores the keys for seating, and u takes back its last seat" {
+  var player = on_route(2)
+  expect player.press("123\r\r").contains("Tickets met: 1 of 3")
+  player.expect_ignored(["h", left, right, " ", "4"])
+  expect player.offer_after("u") == "Cy 3"
+}
+
+test "0 and the capitals do nothing, and a paused reshuffle ignores a digit and h" {
+  var player = on_route(1)
+  _ = player.press("1")
+  player.expect_ignored(["0", "U", "R", "H", "M", "Q"])
+  expect player.press("23 ").contains("Paused")
+  player.expect_ignored(["4", "h"])
+}
+
 test "following the hints wins every route" {
   var player = on_route(each(1..=routes.size))
   while player.game().ride.phase() is not :finished {
@@ -473,7 +526,7 @@ test "a ride waits while the menu or the rules are showing" {
 test "each route keeps its own unfinished ride" {
   var player = on_route(2)
   started = player.press("3")
-  expect player.press("\x1b").contains("Routes won")
+  expect player.press(escape).contains("Routes won")
   expect player.press("{down}\r").contains("Ada boards")
   expect player.press("1m{up}\r") == started
 }
@@ -583,6 +636,15 @@ test "the game keeps up with any key that's held down, anywhere on the largest r
     each("", "12", to_crowded_stop, "{to_crowded_stop}\r", "{to_crowded_stop}\r\r", "m", "?")
   )
   for event in player.session.active_events() { expect not is_cut_off(player.hold_down(event)) }
+}
+
+test "a ride is spaced out from 32 rows, is centered, and has its key bar on the last row" {
+  (size, row, column) = each(((80, 31), 9, 1), ((80, 32), 11, 1), ((120, 24), 9, 21))
+  var player = on_route(1)
+  player.session.resize(size)
+  lines = player.screen().lines().map(line => copy line)
+  expect lines[row - 1].starts_with("{" ".repeat(column - 1)}Tickets")
+  expect lines[size.1 - 1].ends_with("q quit")
 }
 
 test "in a very tall window, the keys stay near the bus" {
