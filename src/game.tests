@@ -29,9 +29,9 @@ test "the same choices give the same ride, whatever was undone, paused or skippe
   var last_given = Map<Int, Size>()
   for input in inputs {
     match input {
-      :seat(seat) => match game.ride.phase() {
+      :seat(seat) => match game.current.ride.phase() {
         :seating(rider) => {
-          if game.ride.bus.is_free(seat) {
+          if game.current.ride.bus.is_free(seat) {
             last_given[rider.passenger] = seat
             choices.push(seat)
             restarted.clear()
@@ -58,9 +58,12 @@ test "the same choices give the same ride, whatever was undone, paused or skippe
       }
     }
 
-    expect game.ride == straight_to(game.ride, choices)
+    expect game.current.ride == straight_to(game.current.ride, choices)
     expect game.can_undo_restart() == not restarted.is_empty()
-    if game.ride.phase() is :seating(_) { expect game.ride.bus.is_free(game.cursor) }
+    if game.current.ride.phase() is :seating(_) {
+      expect game.current.ride.bus.is_free(game.current.cursor)
+    }
+
     expect game.last_seats == last_given.values()
     expect_it_comes_back(game)
   }
@@ -70,11 +73,11 @@ test "the same choices give the same ride, whatever was undone, paused or skippe
 
 fn expect_enter_seats_them_again(take game: Game, choices: [Size]) {
   game.restart()
-  while game.ride.boarded < choices.size {
-    match game.ride.phase() {
+  while game.current.ride.boarded < choices.size {
+    match game.current.ride.phase() {
       :seating(rider) => {
-        game.choose_seat(game.cursor)
-        expect game.ride.bus.seat_of(rider.passenger) == choices[rider.passenger]
+        game.choose_seat(game.current.cursor)
+        expect game.current.ride.bus.seat_of(rider.passenger) == choices[rider.passenger]
       }
       :reshuffling => game.skip_reshuffle()
       :settled => game.drive_on()
@@ -84,14 +87,15 @@ fn expect_enter_seats_them_again(take game: Game, choices: [Size]) {
 }
 
 fn expect_it_comes_back(game: Game) {
-  is_paused = game.ride.phase() is :reshuffling
-  expect Game.restore(game.ride.route, game.saved()) == Game { ..game, notice: none, is_paused }
+  is_paused = game.current.ride.phase() is :reshuffling
+  expect Game.restore(game.current.ride.route, game.saved())
+    == Game { ..game, notice: none, is_paused }
 }
 
 test "the longest ride comes back from every moment, and from a restart there" {
   var game = Game.new(routes[9])
   while not game.was_won {
-    match game.ride.phase() {
+    match game.current.ride.phase() {
       :seating(rider) => game.choose_seat([4, 5, 2, 6, 4, 0, 2, 2][rider.passenger])
       :reshuffling => game.step()
       :settled => game.drive_on()

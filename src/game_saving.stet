@@ -19,95 +19,76 @@ pub fn Game.saved(self) -> SavedGame {
   claim @is_saved_as(result)
 
   SavedGame {
-    ride: record(@past, @ride, @cursor),
-    before_restart: @before_restart.map(kept => record(kept.past, kept.ride, kept.cursor)),
+    ride: @current.saved(),
+    before_restart: @before_restart.map(kept => kept.saved()),
     was_won: @was_won,
     later_seats: @last_seats[@seated_count()..],
   }
 }
 
-// How many passengers are seated in the ride, or in the one behind its restart.
-fn Game.seated_count(self) -> Size { @before_restart?.ride.boarded else @ride.boarded }
+// How many passengers are seated in the current attempt, or in the one behind its restart.
+fn Game.seated_count(self) -> Size { (@before_restart else @current).ride.boarded }
 
 // Returns none if no game on this route could have been saved so.
 pub fn Game.restore(route: Route, saved: SavedGame) -> Game? {
   // Like any Game, what comes back has come from its route's start by the rules.
-  claim if result is some(game) { game.ride.route == route and game.is_saved_as(saved) }
+  claim if result is some(game) { game.current.ride.route == route and game.is_saved_as(saved) }
 
   // No game is refused, and none comes back changed.
   claim every left: Game {
-    if left.ride.route == route and left.is_saved_as(saved) {
+    if left.current.ride.route == route and left.is_saved_as(saved) {
       result is some(game) and game.is_back_from(left)
     }
   }
 
-  // This lets `replay`'s claim speak of the ride that was left.
-  prove every left: Game {
-    if left.ride.route == route and left.is_saved_as(saved) {
-      now = OldRide { ride: left.ride, cursor: left.cursor, past: left.past }
-      is_sound(now) and is_ride_saved_as(now, saved.ride)
-    }
-  }
+  current = try replay(route, saved.ride)
+  if current.ride.is_won() and not saved.was_won { return none }
 
-  OldRide { ride, cursor, past } = try replay(route, saved.ride)
-  if ride.is_won() and not saved.was_won { return none }
-
-  var before_restart: OldRide? = none
+  var before_restart: Attempt? = none
   if saved.before_restart is some(restarted) {
     kept = try replay(route, restarted)
-    if ride.boarded > 0 or kept.ride.boarded == 0 { return none }
+    if current.ride.boarded > 0 or kept.ride.boarded == 0 { return none }
     if kept.ride.is_won() and not saved.was_won { return none }
     before_restart = kept
   }
 
-  chosen = match before_restart {
-    some(kept) => seats_chosen(kept.past, kept.ride)
-    none => seats_chosen(past, ride)
-  }
-
-  spec seated = before_restart else OldRide { ride, cursor, past }
-  proof later_seats_change_nothing(chosen, saved.later_seats, seated.past, seated.ride)
-  proof boarded_only_grows(past, ride)
+  seated = before_restart else current
+  chosen = seated.seats_chosen()
+  proof later_seats_change_nothing(seated, chosen, saved.later_seats)
+  proof boarded_only_grows(current.past, current.ride)
   last_seats = chosen + saved.later_seats
   if last_seats.size > route.tickets.size { return none }
   if saved.later_seats.any(seat => seat >= route.seat_count) { return none }
 
-  is_paused = ride.phase() is :reshuffling
-  Game { ride, cursor, is_paused, was_won: saved.was_won, past, before_restart, last_seats }
+  is_paused = current.ride.phase() is :reshuffling
+  Game { current, is_paused, was_won: saved.was_won, before_restart, last_seats }
 }
 
-// The seat that each passenger was given on the way to `ride`.
-fn seats_chosen(past: [Ride], ride: Ride) -> List<Size> {
-  proved require leads_to(past, ride)
-
-  claim result.size == ride.boarded and is_seated_by(result, past, ride)
-  claim every seat in result { seat < ride.route.seat_count }
+// The seat that each passenger was given.
+fn Attempt.seats_chosen(self) -> List<Size> {
+  claim result.size == @ride.boarded and @is_seated_by(result)
+  claim every seat in result { seat < @ride.route.seat_count }
   claim every seats: List<Size> {
-    if is_seated_by(seats, past, ride) { result.is_prefix_of(seats) }
+    if @is_seated_by(seats) { result.is_prefix_of(seats) }
   }
 
   var chosen = List<Size>()
-  for index, before in past {
-    invariant chosen.size == (past.get(index) else ride).boarded
-    invariant is_seated_by(chosen, past[..index], past.get(index) else ride)
+  for moment, before in @past {
+    invariant chosen.size == @ride_at(moment).boarded
+    invariant every done in 0..moment { is_seated_as_in(chosen, @past[done], @ride_at(done + 1)) }
 
-    if event_between(before, past.get(index + 1) else ride) is :seat(seat) { chosen.push(seat) }
+    if event_between(before, @ride_at(moment + 1)) is :seat(seat) { chosen.push(seat) }
   }
 
   chosen
 }
 
-fn record(past: [Ride], ride: Ride, cursor: Size) -> SavedRide {
-  proved require leads_to(past, ride)
-
-  claim result.cursor == cursor and is_record(result.events, past, ride)
+fn Attempt.saved(self) -> SavedRide {
+  claim @is_saved_as(result)
 
   var events = List<Event>()
-  for index, before in past {
-    events.push(event_between(before, past.get(index + 1) else ride))
-  }
-
-  SavedRide { events, cursor }
+  for moment, before in @past { events.push(event_between(before, @ride_at(moment + 1))) }
+  SavedRide { events, cursor: @cursor }
 }
 
 fn event_between(before: Ride, after: Ride) -> Event {
@@ -121,28 +102,24 @@ fn event_between(before: Ride, after: Ride) -> Event {
 }
 
 // Returns none if the rules don't allow one of the events, or the cursor couldn't be there.
-fn replay(route: Route, saved: SavedRide) -> OldRide? {
-  claim if result is some(found) {
-    found.ride.route == route and is_sound(found) and is_ride_saved_as(found, saved)
-  }
-
-  claim every left: OldRide {
-    if left.ride.route == route and is_sound(left) and is_ride_saved_as(left, saved) {
-      result == left
-    }
+fn replay(route: Route, saved: SavedRide) -> Attempt? {
+  claim if result is some(found) { found.ride.route == route and found.is_saved_as(saved) }
+  claim every left: Attempt {
+    if left.ride.route == route and left.is_saved_as(saved) { result == left }
   }
 
   var ride = Ride.new(route), past = List<Ride>()
-  for index, event in saved.events {
+  for moment, event in saved.events {
     // The events so far have been played by the rules.
-    invariant ride.route == route
-      and leads_to(past, ride)
-      and is_record(saved.events[..index], past, ride)
+    invariant ride.route == route and leads_to(past, ride) and past.size == moment
+    invariant every done in 0..moment {
+      leads_by(saved.events[done], past[done], (past + [ride])[done + 1])
+    }
 
-    // The rules leave no choice, so this retraces any ride that was saved so.
-    invariant every left: OldRide {
-      if left.ride.route == route and is_sound(left) and is_ride_saved_as(left, saved) {
-        past == left.past[..index] and ride == (left.past.get(index) else left.ride)
+    // The rules leave no choice, so this retraces any attempt that was saved so.
+    invariant every left: Attempt {
+      if left.ride.route == route and left.is_saved_as(saved) {
+        past == left.past[..moment] and ride == left.ride_at(moment)
       }
     }
 
@@ -153,7 +130,7 @@ fn replay(route: Route, saved: SavedRide) -> OldRide? {
 
   if saved.cursor >= route.seat_count { return none }
   if ride.phase() is :seating(_) and not ride.bus.is_free(saved.cursor) { return none }
-  OldRide { ride, cursor: saved.cursor, past }
+  Attempt { ride, cursor: saved.cursor, past }
 }
 
 fn ride_after(before: Ride, event: Event) -> Ride? {
@@ -173,49 +150,38 @@ fn ride_after(before: Ride, event: Event) -> Ride? {
   ride
 }
 
-proof fn later_seats_change_nothing(seats: [Size], later: [Size], past: [Ride], ride: Ride) {
-  require is_seated_by(seats, past, ride)
+proof fn later_seats_change_nothing(attempt: Attempt, seats: [Size], later: [Size]) {
+  require attempt.is_seated_by(seats)
 
-  claim is_seated_by(seats + later, past, ride)
+  claim attempt.is_seated_by(seats + later)
 }
 
 // Whether this is `left`, with all that could be undone in it. It has no hint or refusal, and an
 // unfinished reshuffle is paused.
 pub spec fn Game.is_back_from(self, left: Game) -> Bool {
-  @ride == left.ride
-    and @cursor == left.cursor
-    and @past == left.past
+  @current == left.current
     and @before_restart == left.before_restart
     and @was_won == left.was_won
     and @last_seats == left.last_seats
     and @notice is none
-    and @is_paused == @ride.is_step_due()
+    and @is_paused == @current.ride.is_step_due()
 }
 
 pub spec fn Game.is_saved_as(self, saved: SavedGame) -> Bool {
   saved.was_won == @was_won
     and saved.later_seats == @last_seats[@seated_count()..]
-    and saved.ride.cursor == @cursor
-    and is_record(saved.ride.events, @past, @ride)
+    and @current.is_saved_as(saved.ride)
     and if @before_restart is some(kept) {
-      saved.before_restart is some(restarted) and is_ride_saved_as(kept, restarted)
+      saved.before_restart is some(restarted) and kept.is_saved_as(restarted)
     } else {
       saved.before_restart is none
     }
 }
 
-spec fn is_sound(kept: OldRide) -> Bool {
-  leads_to(kept.past, kept.ride) and can_have_cursor(kept.ride, kept.cursor)
-}
-
-spec fn is_ride_saved_as(kept: OldRide, saved: SavedRide) -> Bool {
-  saved.cursor == kept.cursor and is_record(saved.events, kept.past, kept.ride)
-}
-
-// Whether the events lead from each ride of `past` to the next, and from the last to `ride`.
-spec fn is_record(events: [Event], past: [Ride], ride: Ride) -> Bool {
-  events.size == past.size and every index in 0..past.size {
-    leads_by(events[index], past[index], past.get(index + 1) else ride)
+// Whether it has this cursor, and the events lead from each of its moments to the next.
+spec fn Attempt.is_saved_as(self, saved: SavedRide) -> Bool {
+  saved.cursor == @cursor and saved.events.size == @past.size and every moment in 0..@past.size {
+    leads_by(saved.events[moment], @past[moment], @ride_at(moment + 1))
   }
 }
 

@@ -28,9 +28,9 @@ pub fn Save.of(app: App) -> Save {
   claim result.is_of(app)
 
   Save {
-    chosen: app.games[app.selected].ride.route.title,
+    chosen: app.games[app.selected].current.ride.route.title,
     routes: app.games.map(game => SavedRoute {
-      puzzle: puzzle_of(game.ride.route),
+      puzzle: puzzle_of(game.current.ride.route),
       game: game.saved(),
     }),
   }
@@ -84,7 +84,7 @@ fn Save.game_on(self, route: Route) -> Game? {
   // A game is kept wherever it was in the menu, so long as no other route had its title.
   claim every left: Game, index: Size {
     if index < @routes.size
-        and left.ride.route == route
+        and left.current.ride.route == route
         and is_same_puzzle(@routes[index].puzzle, route)
         and left.is_saved_as(@routes[index].game)
         and every earlier in 0..index { @routes[earlier].puzzle.title != route.title } {
@@ -124,10 +124,10 @@ spec fn is_same_puzzle(puzzle: Puzzle, route: Route) -> Bool {
 
 spec fn Save.is_of(self, app: App) -> Bool {
   app.selected < app.games.size
-    and @chosen == app.games[app.selected].ride.route.title
+    and @chosen == app.games[app.selected].current.ride.route.title
     and @routes.size == app.games.size
     and every index in 0..@routes.size {
-      is_same_puzzle(@routes[index].puzzle, app.games[index].ride.route)
+      is_same_puzzle(@routes[index].puzzle, app.games[index].current.ride.route)
         and app.games[index].is_saved_as(@routes[index].game)
     }
 }
@@ -135,13 +135,13 @@ spec fn Save.is_of(self, app: App) -> Bool {
 // Whether this is the game that was saved for the route, or a fresh one if the route is new or has
 // changed.
 spec fn Save.gives(self, route: Route, game: Game) -> Bool {
-  game.ride.route == route
+  game.current.ride.route == route
     and if any saved in @routes { is_same_puzzle(saved.puzzle, route) } {
       any saved in @routes {
         is_same_puzzle(saved.puzzle, route) and game.is_saved_as(saved.game)
       }
     } else {
-      game.ride.is_at_start()
+      game.current.ride.is_at_start()
         and not game.was_won
         and not game.can_undo_restart()
         and game.remembers_no_seats()
@@ -151,7 +151,7 @@ spec fn Save.gives(self, route: Route, game: Game) -> Bool {
 // Whether the app has a game for each of these routes, no two of which have the same title.
 spec fn is_played_on(app: App, routes: [Route]) -> Bool {
   app.games.size == routes.size and every index in 0..routes.size {
-    app.games[index].ride.route == routes[index]
+    app.games[index].current.ride.route == routes[index]
       and every earlier in 0..index { routes[earlier].title != routes[index].title }
   }
 }

@@ -6,7 +6,7 @@ fn play(edit game: Game, seats: [Size]) {
   for seat in seats {
     game.choose_seat(seat - 1)
     game.skip_reshuffle()
-    while game.ride.phase() is :settled {
+    while game.current.ride.phase() is :settled {
       game.drive_on()
       game.skip_reshuffle()
     }
@@ -61,7 +61,7 @@ test "in a version that changes Sunny Side and moves Musical Chairs, just the se
   musical_chairs = Route { ..routes[2], tip: "Mind the gap." }
   app = opened_in([sunny_side, routes[1]] + routes[3..] + [musical_chairs])
   expect app.games[0] == Game.new(sunny_side)
-  expect app.selected == 9 and app.games[9].was_won and app.games[9].ride.is_won()
+  expect app.selected == 9 and app.games[9].was_won and app.games[9].current.ride.is_won()
 }
 
 test "a new tip, stop name or place in the menu loses nothing" {
@@ -72,7 +72,7 @@ test "a new tip, stop name or place in the menu loses nothing" {
   })
 
   app = opened_in(version)
-  expect app.selected == 7 and app.games.map(game => game.ride.route) == version
+  expect app.selected == 7 and app.games.map(game => game.current.ride.route) == version
   expect app.games.reversed().map(game => game.saved())
     == played_app().games.map(game => game.saved())
 }
@@ -108,7 +108,7 @@ test "a save from before seats were remembered opens, and remembers those of its
 
   var sunny_side = Game.new(routes[0]), opened = copy app.games[0]
   play(edit sunny_side, [3, 1, 4])
-  expect opened.ride.boarded == 0 and opened.cursor == 0
+  expect opened.current.ride.boarded == 0 and opened.current.cursor == 0
   opened.undo()
   expect opened == sunny_side
 }

@@ -53,7 +53,7 @@ fn page(edit app: App) {
     :menu => menu(edit app)
     :riding => {
       ride_screen(edit app.games[app.selected], app.is_save_failing)
-      if app.games[app.selected].ride.is_won() and is_confirmed() { app.next_route() }
+      if app.games[app.selected].current.ride.is_won() and is_confirmed() { app.next_route() }
       if ui.is_pressed(:char('m')) or ui.is_pressed(:escape) { app.page = :menu }
     }
   }
@@ -83,7 +83,7 @@ fn menu(edit app: App) {
   })
 
   if app.is_save_failing { ui.label(not_saved, style: bad, align: :center) }
-  ui.label(app.games[app.selected].ride.route.tip, style: muted, align: :center)
+  ui.label(app.games[app.selected].current.ride.route.tip, style: muted, align: :center)
   won = app.games.count(game => game.was_won)
   if won == app.games.size {
     ui.label("Every route is won. Conductor of the year!", style: good, align: :center)
@@ -96,8 +96,15 @@ fn menu(edit app: App) {
 }
 
 fn route_entry(index: Size, game: Game) -> Text {
-  route = game.ride.route
-  status = if game.was_won { "✓ won" } else if game.ride.boarded > 0 { "started" } else { "" }
+  route = game.current.ride.route
+  status = if game.was_won {
+    "✓ won"
+  } else if game.current.ride.boarded > 0 {
+    "started"
+  } else {
+    ""
+  }
+
   sizes = "{route.tickets.size} passengers, {route.stops.size} stops"
   " {"{index + 1}".pad_start(2)}  {route.title.pad_end(21)}{sizes}     {status}"
 }
@@ -127,27 +134,27 @@ fn ride_screen(edit game: Game, is_save_failing: Bool) {
   ui.column(() => {
     ui.styled_text(
       [
-        Run { text: " {game.ride.route.title}  ", style: strong },
-        Run { text: game.ride.route.tip, style: muted },
+        Run { text: " {game.current.ride.route.title}  ", style: strong },
+        Run { text: game.current.ride.route.tip, style: muted },
       ],
       wraps: false,
     )
-    ui.styled_text(scene.stop_runs(game.ride), wraps: false)
+    ui.styled_text(scene.stop_runs(game.current.ride), wraps: false)
   })
 
   ui.canvas(
     height: :fixed(scene.bus_rows),
-    (edit frame) => scene.draw_bus(edit frame, game.ride, game.cursor),
+    (edit frame) => scene.draw_bus(edit frame, game.current.ride, game.current.cursor),
   )
   ui.canvas(
     height: :fixed(scene.ticket_rows),
-    (edit frame) => scene.draw_tickets(edit frame, game.ride),
+    (edit frame) => scene.draw_tickets(edit frame, game.current.ride),
   )
   ui.canvas(
     height: :fixed(scene.table_rows),
-    (edit frame) => scene.draw_table(edit frame, game.ride.bus.steps.last()),
+    (edit frame) => scene.draw_table(edit frame, game.current.ride.bus.steps.last()),
   )
-  stop_log(game.ride, is_save_failing)
+  stop_log(game.current.ride, is_save_failing)
   ui.column(() => {
     if game.notice is some(notice) {
       ui.label(" {notice_in_words(notice)}", style: strong)
@@ -203,7 +210,7 @@ fn notice_in_words(notice: Notice) -> Text {
 }
 
 fn prompt(game: Game) -> List<Run> {
-  ride = game.ride
+  ride = game.current.ride
   match ride.phase() {
     :seating(rider) => {
       ticket = ride.route.tickets[rider.passenger]
@@ -244,14 +251,14 @@ fn is_backspace() -> Bool {
 fn ride_keys(edit game: Game) {
   undo_keys = if game.can_undo_restart() { "u:undo restart" } else { "u:undo  r:restart" }
   key_bar("{phase_keys(game)}  {undo_keys}  m:menu  ?:rules  q:quit")
-  match game.ride.phase() {
+  match game.current.ride.phase() {
     :seating(_) => seating_keys(edit game)
     :reshuffling => {
       if ui.is_pressed(:enter) { game.skip_reshuffle() }
       if ui.is_pressed(:char(' ')) { game.pause_or_play() }
       if ui.is_pressed(:left) { game.step_back() }
       if ui.is_pressed(:right) { game.step_and_pause() }
-      if not game.is_paused and ui.after("step {game.ride.bus.steps.size}", step_time) {
+      if not game.is_paused and ui.after("step {game.current.ride.bus.steps.size}", step_time) {
         game.step()
       }
     }
@@ -271,7 +278,7 @@ fn ride_keys(edit game: Game) {
 fn seating_keys(edit game: Game) {
   if ui.is_pressed(:left) { game.move_cursor(-1) }
   if ui.is_pressed(:right) { game.move_cursor(1) }
-  if is_confirmed() { game.choose_seat(game.cursor) }
+  if is_confirmed() { game.choose_seat(game.current.cursor) }
   if ui.is_pressed(:char('h')) { show_hint(edit game) }
   for seat, digit in "123456789".char_list() {
     if ui.is_pressed(:char(digit)) { game.choose_seat(seat) }
@@ -291,7 +298,7 @@ fn show_hint(edit game: Game) {
 }
 
 fn phase_keys(game: Game) -> Text {
-  ride = game.ride
+  ride = game.current.ride
   match ride.phase() {
     :seating(_) => "1-{ride.bus.seats.size} or ←→ Enter:seat  h:hint"
     :reshuffling if game.is_paused => "←→:step  Space:play  Enter:skip"

@@ -22,10 +22,12 @@ fn on_route(number: Size) -> Player {
 }
 
 fn Player.game(self) -> Game { @app.games[@app.selected] }
+fn Player.ride(self) -> Ride { @game().current.ride }
+fn Player.cursor(self) -> Size { @game().current.cursor }
 
 // Who is in each seat, such as "Ada Gloom".
 fn Player.seats(self) -> List<Text> {
-  @game().ride.bus.seats.map(occupant => {
+  @ride().bus.seats.map(occupant => {
     if occupant is some(rider) { "{name_of(rider.passenger)} {rider.mood.title}" } else { "" }
   })
 }
@@ -78,11 +80,11 @@ test "a lost ride says how many tickets were met" {
 test "the cursor skips seats that are taken, and stops at the ends" {
   var player = on_route(1)
   _ = player.press("2{left}{left}")
-  expect player.game().cursor == 0
+  expect player.cursor() == 0
   _ = player.press(right)
-  expect player.game().cursor == 2
+  expect player.cursor() == 2
   _ = player.press("{right}{right}\r")
-  expect player.game().ride.bus.seat_of(1) == 3
+  expect player.ride().bus.seat_of(1) == 3
 }
 
 test "every seat of every route can be chosen, by its digit or by the cursor" {
@@ -91,7 +93,7 @@ test "every seat of every route can be chosen, by its digit or by the cursor" {
     for keys in ["{seat + 1}", "{right.repeat(seat)}\r", "{right.repeat(seat)} "] {
       var player = on_route(route)
       _ = player.press(keys)
-      expect (keys, player.game().ride.bus.seat_of(0)) == (keys, some(seat))
+      expect (keys, player.ride().bus.seat_of(0)) == (keys, some(seat))
     }
   }
 }
@@ -116,7 +118,7 @@ test "the prompt comes back when the cursor moves on from a refusal" {
 test "a long log follows its end, and can be scrolled back" {
   var player = on_route(5)
   screen = player.press("13\r2\r\r4\r")
-  first = story.lines(player.game().ride)[0].reason
+  first = story.lines(player.ride())[0].reason
   expect screen.contains("stays put") and not screen.contains(first)
   expect player.press(up.repeat(9)).contains(first)
 }
@@ -151,7 +153,7 @@ test "the last step's reason is in sight, however many passengers stay put" {
   way = each(Way.all)
   var player = on_route(10)
   var screen = player.press(to_crowded_stop)
-  while player.game().ride.phase() is :reshuffling { screen = player.go_on(way) }
+  while player.ride().phase() is :reshuffling { screen = player.go_on(way) }
   expect screen.contains(devs_move) and screen.count("stays put") == 4
 
   // The line that didn't fit is a key away, and the log stays where the player puts it.
@@ -209,7 +211,7 @@ test "the right arrow pauses too, and the next reshuffle plays by itself again" 
   expect paused.contains("Paused") and player.wait(10s) == paused
   expect player.press(each("u3", "r13", "\r\r\r")).contains("The bus stirs")
   _ = player.wait(step_time)
-  expect player.game().ride.bus.steps.size == 1
+  expect player.ride().bus.steps.size == 1
 }
 
 test "Space pauses a reshuffle and sets it playing, and does nothing once the bus has settled" {
@@ -261,7 +263,7 @@ test "undo takes back one seat at a time, even from a later stop" {
   third = player.press("2\r\r")
   expect player.press("1\r\r").contains("steps off")
   _ = player.press("u")
-  expect player.game().cursor == 0 and player.press(right) == third
+  expect player.cursor() == 0 and player.press(right) == third
   expect player.press("u") == second and player.press("u") == start
   expect player.press("u").contains("nothing to undo")
   expect player.press("1") == second and player.press("\x7f") == start
@@ -285,11 +287,11 @@ test "u brings back a finished ride after a restart, with its seats still to und
   var player = on_route(3)
   won = player.press("12\r\r3\r\r")
   restarted = player.press("r")
-  expect player.game().ride == Ride.new(routes[2])
+  expect player.ride() == Ride.new(routes[2])
   expect restarted.contains("h hint  u undo restart  m menu")
   expect won.contains("Ding ding!") and player.press(each("u", "\x7f")) == won
   expect player.press("u").contains("Cy boards") and player.screen().contains("At Bandstand")
-  expect player.game().cursor == 2 and player.seats()[3] == "Ada Worry"
+  expect player.cursor() == 2 and player.seats()[3] == "Ada Worry"
 }
 
 test "the old ride outlasts a second r, a hint, a refusal, the cursor, the rules and other routes" {
@@ -298,7 +300,7 @@ test "the old ride outlasts a second r, a hint, a refusal, the cursor, the rules
   _ = player.press("rrh9{right}" + each("", "?\r", "h", "9"))
   expect player.press("m{down}\r1m{up}\r").contains("u undo restart")
   expect player.press("u") == before and before.contains("Cy boards in Cheer")
-  expect player.seats() == ["Ada Gloom", "Bo Gloom", "", ""] and player.game().cursor == 2
+  expect player.seats() == ["Ada Gloom", "Bo Gloom", "", ""] and player.cursor() == 2
 }
 
 test "seating someone lets the old ride go for good" {
@@ -333,8 +335,8 @@ test "a paused reshuffle plays on when it's brought back" {
 
 // Who is waiting, and the seat that the cursor is on, such as "Ada 3".
 fn Player.offer(self) -> Text {
-  :seating(rider) = @game().ride.phase() else return "nobody"
-  "{name_of(rider.passenger)} {@game().cursor + 1}"
+  :seating(rider) = @ride().phase() else return "nobody"
+  "{name_of(rider.passenger)} {@cursor() + 1}"
 }
 
 fn Player.offer_after(edit self, keys: Str) -> Text {
@@ -353,8 +355,8 @@ test "after a restart each passenger is offered their last seat, and waits for a
 // Presses only Enter until the end of the line, and returns the seats that were offered.
 fn Player.ride_by_enter(edit self) -> List<Int> {
   var offered = List<Int>()
-  while @game().ride.phase() is not :finished {
-    if @game().ride.phase() is :seating(_) { offered.push(@game().cursor + 1) }
+  while @ride().phase() is not :finished {
+    if @ride().phase() is :seating(_) { offered.push(@cursor() + 1) }
     _ = @press("\r")
   }
 
@@ -443,10 +445,10 @@ test "0 and the capitals do nothing, and a paused reshuffle ignores a digit and 
 
 test "following the hints wins every route" {
   var player = on_route(each(1..=routes.size))
-  while player.game().ride.phase() is not :finished {
-    if player.game().ride.phase() is :seating(_) {
+  while player.ride().phase() is not :finished {
+    if player.ride().phase() is :seating(_) {
       screen = player.press("h")
-      expect screen.contains("Hint: seat {player.game().cursor + 1} can")
+      expect screen.contains("Hint: seat {player.cursor() + 1} can")
     }
 
     _ = player.press("\r")
@@ -468,7 +470,7 @@ test "the hint counts every seat back to the mistake, across stops" {
   var player = on_route(8)
   for seated in 1..=5 {
     _ = player.press("\r")
-    while player.game().ride.phase() is not :seating(_) { _ = player.press("\r") }
+    while player.ride().phase() is not :seating(_) { _ = player.press("\r") }
     expect player.press("h").contains("no seat wins from here. Undo {seated} seat")
   }
 
@@ -502,8 +504,8 @@ test "the menu counts the wins, up to every route" {
   for won in 0..routes.size {
     expect player.press("m").contains("Routes won: {won} of 10")
     _ = player.press("\r")
-    while player.game().ride.phase() is not :finished {
-      _ = player.press(if player.game().ride.phase() is :seating(_) { "h\r" } else { "\r" })
+    while player.ride().phase() is not :finished {
+      _ = player.press(if player.ride().phase() is :seating(_) { "h\r" } else { "\r" })
     }
 
     _ = player.press("\r")
@@ -696,7 +698,7 @@ fn expect_last_step_is_shown(screen: Str, ride: Ride) {
 
 // If any line of the log is out of sight, the screen names the arrows, and they bring it into view.
 fn expect_every_line_is_in_reach(screen: Str, player: Player) {
-  var unseen = story.lines(player.game().ride).filter(line => not shows_line(screen, line))
+  var unseen = story.lines(player.ride()).filter(line => not shows_line(screen, line))
   if unseen.is_empty() { return }
   expect screen.contains("↑↓")
 
@@ -724,7 +726,7 @@ fn expect_tickets_are_marked(screen: Str, ride: Ride) {
 fn expect_space_only_pauses_or_plays(edit player: Player) {
   before = player.game()
   screen = player.press(" ")
-  expect player.game().ride == before.ride and not is_cut_off(screen)
+  expect player.ride() == before.current.ride and not is_cut_off(screen)
   expect screen.contains(if before.is_paused { "Space pause" } else { "Space play" })
 }
 
@@ -734,7 +736,7 @@ fn watch_ride(route: RouteNumber, rows: Int, seed: u64) {
   player.session.resize((80, rows))
   var screen = player.screen()
   loop {
-    ride = player.game().ride
+    ride = player.ride()
     expect not is_cut_off(screen)
     expect_tickets_are_marked(screen, ride)
     expect_every_line_is_in_reach(screen, player)
@@ -749,14 +751,14 @@ fn watch_ride(route: RouteNumber, rows: Int, seed: u64) {
         free_seats = List.filled_by(ride.bus.seats.size, i => i).filter(i => ride.bus.is_free(i))
         seat = rng.choice(free_seats) else panic("the bus is full")
         screen = player.press("{seat + 1}")
-        expect player.game().ride.bus.seat_of(ride.boarded) == seat
+        expect player.ride().bus.seat_of(ride.boarded) == seat
       }
       :reshuffling => {
         if rng.below(4) == 0 { expect_space_only_pauses_or_plays(edit player) }
         screen = player.go_on(
           if player.game().is_paused or rng.below(4) == 0 { :stepping } else { :waiting }
         )
-        expect player.game().ride.bus.steps.size == ride.bus.steps.size + 1
+        expect player.ride().bus.steps.size == ride.bus.steps.size + 1
       }
       :settled => screen = player.press("\r")
       :finished => break
