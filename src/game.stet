@@ -1,6 +1,6 @@
 // A route as the player has it: the attempt that's under way, and what's remembered from earlier
 // ones. It knows nothing about the screen.
-part game_saving
+part game_rules, game_saving
 
 import ./bus { max_passengers, steps_are_few }
 import ./ride { Ride, only_the_seat_is_chosen }
@@ -64,7 +64,7 @@ pub type Game {
   claim every method {
     @last_seats == old @last_seats or any seat in 0..@current.ride.route.seat_count {
       @current.ride.is_seating_after(old @current.ride, seat)
-        and is_given(seat, old @current.ride.boarded, old @last_seats, @last_seats)
+        and is_seat_remembered(seat, old @current.ride.boarded, old @last_seats, @last_seats)
     }
   }
 
@@ -86,7 +86,7 @@ pub type Game {
   }
 
   // A notice is true for as long as it shows, and goes once the cursor or the ride moves on.
-  claim if @notice is some(notice) { is_true(notice, @current) }
+  claim if @notice is some(notice) { notice.is_true_of(@current) }
   claim every method {
     if @notice is not none and @notice == old @notice {
       @current.cursor == old @current.cursor and @current.ride == old @current.ride
@@ -119,7 +119,7 @@ pub fn Game.choose_seat(edit self, seat: Size) {
       and seat < @current.ride.route.seat_count
       and (old @current.ride).bus.seats[seat] is none {
     @current.ride.is_seating_after(old @current.ride, seat)
-      and is_given(seat, old @current.ride.boarded, old @last_seats, @last_seats)
+      and is_seat_remembered(seat, old @current.ride.boarded, old @last_seats, @last_seats)
       and is_offered(@current.cursor, @current.ride, @last_seats, seat)
   } else {
     @current.ride == old @current.ride and @last_seats == old @last_seats
@@ -146,6 +146,28 @@ pub fn Game.choose_seat(edit self, seat: Size) {
   @current.cursor = starting_cursor(@current.ride, @last_seats, seat)
   @is_paused = false
   prove @current.is_seated_by(@last_seats)
+}
+
+// Where the cursor goes from `seat`. If someone is waiting, that's the free seat nearest the one
+// that they were last given, or nearest `seat` if they've never had one.
+fn starting_cursor(ride: Ride, last_seats: [Size], seat: Size) -> Size {
+  claim if seat < ride.bus.seats.size { can_have_cursor(ride, result) }
+  claim is_offered(result, ride, last_seats, seat)
+
+  if ride.phase() is not :seating(_) { return seat }
+  var free_seats = List<Size>()
+  for other in 0..ride.bus.seats.size {
+    invariant every free in free_seats { ride.bus.is_free(free) }
+    invariant every passed in 0..other {
+      if ride.bus.is_free(passed) { free_seats.has(passed) }
+    }
+
+    if ride.bus.is_free(other) { free_seats.push(other) }
+  }
+
+  wanted = last_seats.get(ride.boarded) else seat
+  nearest = free_seats.min_by(free => (free - wanted).abs())
+  nearest else panic("every route has a seat for everyone aboard")
 }
 
 pub fn Game.step(edit self) {
@@ -318,148 +340,4 @@ pub fn Game.hint(edit self) {
   }
 
   panic("every route can be won from its start")
-}
-
-// Whether `past` goes from the route's start to `ride`, by one seating, step or drive at a time.
-spec fn leads_to(past: [Ride], ride: Ride) -> Bool {
-  (past.first() else ride).is_at_start()
-    and (every index in 1..past.size { past[index].comes_after(past[index - 1]) })
-    and (if past.last() is some(before) { ride.comes_after(before) } else { true })
-    and every earlier in past { earlier.route == ride.route }
-}
-
-spec fn can_have_cursor(ride: Ride, cursor: Size) -> Bool {
-  cursor < ride.bus.seats.size
-    and if ride.is_anyone_waiting() { ride.bus.seats[cursor] is none } else { true }
-}
-
-// Whether everyone who has been seated was given their seat in `seats`.
-spec fn Attempt.is_seated_by(self, seats: [Size]) -> Bool {
-  @ride.boarded <= seats.size and every moment in 0..@past.size {
-    is_seated_as_in(seats, @past[moment], @ride_at(moment + 1))
-  }
-}
-
-// Whether whoever boarded between these two rides, if anyone did, was given their seat in `seats`.
-spec fn is_seated_as_in(seats: [Size], before: Ride, after: Ride) -> Bool {
-  after.boarded == before.boarded
-    or (before.boarded < seats.size and after.is_seating_after(before, seats[before.boarded]))
-}
-
-// Whether `after` has this seat for this passenger, and is otherwise `before`.
-spec fn is_given(seat: Int, passenger: Size, before: [Size], after: [Size]) -> Bool {
-  after.size == max(before.size, passenger + 1)
-    and after[passenger] == seat
-    and every other in 0..before.size { other == passenger or after[other] == before[other] }
-}
-
-// Whether the cursor starts where it should. Whoever is waiting is offered their last seat if it's
-// free, and otherwise one as near as any. For someone who has never had one, `from` stands in.
-spec fn is_offered(cursor: Size, ride: Ride, last_seats: [Size], from: Size) -> Bool {
-  if not ride.is_anyone_waiting() { return cursor == from }
-  wanted = if ride.boarded < last_seats.size { last_seats[ride.boarded] } else { from }
-  ride.bus.is_free(cursor) and every seat in 0..ride.bus.seats.size {
-    if ride.bus.is_free(seat) { (cursor - wanted).abs() <= (seat - wanted).abs() }
-  }
-}
-
-pub spec fn Game.remembers_no_seats(self) -> Bool { @last_seats.is_empty() }
-
-spec fn is_true(notice: Notice, attempt: Attempt) -> Bool {
-  Attempt { ride, cursor, past } = attempt
-  seats = ride.bus.seats
-  match notice {
-    :seat_taken(seat) => ride.is_anyone_waiting() and seat < seats.size and seats[seat] is not none
-    :no_such_seat(seat) => ride.is_anyone_waiting() and seat >= seats.size
-    :nothing_to_undo => ride.boarded == 0
-    :hint(:take_seat(seat)) => seat == cursor and is_winning_seat(ride, seat)
-    :hint(:undo_seats(count)) => ride.is_anyone_waiting()
-      and not can_be_won(ride)
-      and any index in 0..past.size {
-        is_last_chance(past, index) and count == ride.boarded - past[index].boarded
-      }
-  }
-}
-
-// Whether `past[index]` is the latest choice of a seat from which the ride could be won.
-spec fn is_last_chance(past: [Ride], index: Int) -> Bool {
-  0 <= index < past.size and every later in index..past.size {
-    (past[later].is_anyone_waiting() and can_be_won(past[later])) == (later == index)
-  }
-}
-
-// Where the cursor goes from `seat`. If someone is waiting, that's the free seat nearest the one
-// that they were last given, or nearest `seat` if they've never had one.
-fn starting_cursor(ride: Ride, last_seats: [Size], seat: Size) -> Size {
-  claim if seat < ride.bus.seats.size { can_have_cursor(ride, result) }
-  claim is_offered(result, ride, last_seats, seat)
-
-  if ride.phase() is not :seating(_) { return seat }
-  var free_seats = List<Size>()
-  for other in 0..ride.bus.seats.size {
-    invariant every free in free_seats { ride.bus.is_free(free) }
-    invariant every passed in 0..other {
-      if ride.bus.is_free(passed) { free_seats.has(passed) }
-    }
-
-    if ride.bus.is_free(other) { free_seats.push(other) }
-  }
-
-  wanted = last_seats.get(ride.boarded) else seat
-  nearest = free_seats.min_by(free => (free - wanted).abs())
-  nearest else panic("every route has a seat for everyone aboard")
-}
-
-// The remembered seats always fit together. While they're unchanged, whoever had been seated on the
-// ride that was `left` finds their seat free, so it's the one that they're offered.
-pub proof fn last_seat_is_free(left: Game, now: Game) {
-  require now.current.ride.route == left.current.ride.route and now.last_seats == left.last_seats
-  require now.current.ride.is_anyone_waiting()
-    and now.current.ride.boarded < left.current.ride.boarded
-
-  claim now.current.ride.bus.is_free(now.last_seats[now.current.ride.boarded])
-
-  boarded_only_grows(now.current.past, now.current.ride)
-  same_seats_retrace(left.current, now.current, now.last_seats, now.current.past.size)
-}
-
-// An attempt with the same seats goes the same way as the one that was `left`, for as far as it has
-// got.
-proof fn same_seats_retrace(left: Attempt, now: Attempt, seats: [Size], moment: Size) {
-  require now.ride.route == left.ride.route and left.is_seated_by(seats) and now.is_seated_by(seats)
-  require moment <= now.past.size and now.ride.boarded < left.ride.boarded
-
-  decreases moment
-
-  claim moment < left.past.size and left.past[moment] == now.ride_at(moment)
-
-  boarded_only_grows(now.past, now.ride)
-  if moment > 0 {
-    same_seats_retrace(left, now, seats, moment - 1)
-    only_the_seat_is_chosen(now.past[moment - 1], now.ride_at(moment), left.ride_at(moment))
-  }
-}
-
-proof fn boarded_only_grows(past: [Ride], ride: Ride) {
-  require leads_to(past, ride)
-
-  decreases past.size
-
-  claim every earlier in past { earlier.boarded <= ride.boarded }
-
-  if past.last() is some(before) { boarded_only_grows(past[..past.size - 1], before) }
-}
-
-// If nobody boards between one moment and the next, from `from` on, nobody has boarded since.
-proof fn nobody_boards(attempt: Attempt, from: Size) {
-  require from <= attempt.past.size
-  require every moment in from..attempt.past.size {
-    attempt.ride_at(moment + 1).boarded == attempt.past[moment].boarded
-  }
-
-  decreases attempt.past.size - from
-
-  claim attempt.ride.boarded == attempt.ride_at(from).boarded
-
-  if from < attempt.past.size { nobody_boards(attempt, from + 1) }
 }
