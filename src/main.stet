@@ -48,8 +48,8 @@ fn run_view(take app: App) -> ui.Ending {
 // save comes before that, so that a second Ctrl-C can't cut it short.
 fn run_on_screen(app: App, take file: SaveFile?) -> ui.Ending {
   (ending, received) = terminal.full_screen(time_to_stop, screen => with ScreenIo = screen.io() {
-    edit held = file else return run_view(app)
-    autosave.during(edit held, () => with ScreenIo = autosave.SavingScreen {} { run_view(app) })
+    edit opened = file else return run_view(app)
+    autosave.during(edit opened, () => with ScreenIo = autosave.SavingScreen {} { run_view(app) })
   })
 
   // If a signal stopped the program, it exits by that signal once main has returned.

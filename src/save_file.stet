@@ -31,7 +31,8 @@ pub Problem is Shown {
 pub type SaveFile {
   // As the player gave it. Where it leads can change during play.
   name: Path,
-  held: io.File,
+  // This is kept open just for its lock, which keeps other copies out.
+  locked: io.File,
   // What this copy last read or wrote there.
   own: List<u8>,
   // What it was writing when a commit failed, which may still have given the draft its name.
@@ -51,10 +52,10 @@ pub fn open(name: Path) -> (SaveFile, App) fails Problem {
   {
     path = file_details.resolve_link(name)
     if not io.exists(path) { make(path) }
-    held = take_file(path)
-    own = read_contents(held)
-    app = games_in(own)
-    (SaveFile { name, held, own }, app)
+    locked = lock_if_unused(path)
+    own = read_contents(locked)
+    app = games_in(own) else fail Problem.damaged
+    (SaveFile { name, locked, own }, app)
   } catch io.Error(e) {
     fail Problem.failed(e.reason)
   }
@@ -85,42 +86,59 @@ pub fn SaveFile.write(edit self, save: Save) fails Problem {
 
   {
     path = file_details.resolve_link(@name)
-    if io.exists(path) {
-      @recognize(read_contents(file_details.open_regular_file(path)))
-      if not is_at(@held, path) { @held = take_file(path) }
-    }
-
-    contents = save.encode()
-    file_details.with_parent(path, (folder, name) => {
-      file_changes.with_uncommitted_file_in(folder, name, file_changes.SaveOptions {}, draft => {
-        lock(draft.file, :shared)
-        if Disk.write_at(draft.file, 0, contents) is :failed(e) { fail Problem.failed(e) }
-
-        draft.commit() catch e {
-          @maybe_own = contents
-          @held = hold_file(path)
-          fail e
-        }
-
-        (@own, @maybe_own) = (contents, none)
-        @held = hold_file(path)
-      })
-    })
+    if io.exists(path) { @reclaim(path) }
+    @replace(path, save.encode())
   } catch io.Error(e) {
     fail Problem.failed(e.reason)
   }
 }
 
-// Fails unless what was found in the save's place is empty, or is this copy's own.
-fn SaveFile.recognize(edit self, found: List<u8>) fails Problem {
-  if found.is_empty() { return }
-  if found != @own and found != @maybe_own {
-    _ = games_in(found)
-    fail Problem.changed
+// Takes charge of the file that's now at `path`. Fails unless it's empty or this copy's own.
+fn SaveFile.reclaim(edit self, path: Path) {
+  found = read_contents(file_details.open_regular_file(path))
+  if @reason_to_keep(found) is some(problem) { fail problem }
+
+  // After a failed commit, this shows which of the two saves is there.
+  if not found.is_empty() { @set_own(found) }
+
+  // Another file may have been moved into the save's place, and the lock didn't come with it.
+  if not is_at(@locked, path) { @locked = lock_if_unused(path) }
+}
+
+// Why what was found in the save's place mustn't be written over. Returns none if it may be.
+fn SaveFile.reason_to_keep(self, found: List<u8>) -> Problem? {
+  if found.is_empty() or found == @own or found == @maybe_own { return none }
+
+  // It's someone else's, and is called damaged just if the game would refuse to start with it.
+  if games_in(found) is none { :damaged } else { :changed }
+}
+
+// Writes a draft beside `path`, and then puts it in that file's place.
+fn SaveFile.replace(edit self, path: Path, contents: List<u8>) {
+  file_details.with_parent(path, (folder, name) => {
+    file_changes.with_uncommitted_file_in(folder, name, file_changes.SaveOptions {}, draft => {
+      lock(draft.file, :shared)
+      if Disk.write_at(draft.file, 0, contents) is :failed(e) { fail Problem.failed(e) }
+      @commit(draft, path, contents)
+    })
+  })
+}
+
+// The draft's lock ends with the draft, so this locks the save again under its real name.
+fn SaveFile.commit(edit self, draft: file_changes.PendingFile, path: Path, contents: List<u8>) {
+  draft.commit() catch e {
+    // The draft may have been given its name even so. Whichever save is there is this copy's.
+    @maybe_own = contents
+    @locked = lock_again(path)
+    fail e
   }
 
-  (@own, @maybe_own) = (found, none)
+  @set_own(contents)
+  @locked = lock_again(path)
 }
+
+// Records what the file is now known to hold, so that no other save counts as this copy's own.
+fn SaveFile.set_own(edit self, take contents: List<u8>) { (@own, @maybe_own) = (contents, none) }
 
 fn make(path: Path) {
   io.save_new_private(path, Save.of(App.new()).encode(), wait: 0s) catch e {
@@ -129,7 +147,8 @@ fn make(path: Path) {
   }
 }
 
-fn take_file(path: Path) -> io.File {
+// Locks a file that this copy doesn't have yet. Fails with `in_use` if another copy has it.
+fn lock_if_unused(path: Path) -> io.File {
   // This refuses a pipe or a device, which could keep the game waiting, before it's opened.
   _ = file_details.open_regular_file(path)
   file = io.open_to_write(path, create: false)
@@ -141,7 +160,8 @@ fn take_file(path: Path) -> io.File {
   file
 }
 
-fn hold_file(path: Path) -> io.File {
+// Adds a lock on a file that this copy has already, so it doesn't ask whether the file is in use.
+fn lock_again(path: Path) -> io.File {
   file = file_details.open_regular_file(path)
   lock(file.handle, :shared)
   file
@@ -164,9 +184,10 @@ fn read_contents(file: io.File) -> List<u8> {
   file.read_all(max_bytes) catch io.Error { reason: :too_large, .. } { fail Problem.damaged }
 }
 
-fn games_in(contents: [u8]) -> App {
+// The games that a file holds. Returns none if it's damaged.
+fn games_in(contents: [u8]) -> App? {
   if contents.is_empty() { return App.new() }
-  Save.decode(contents)?.restore(routes) else fail Problem.damaged
+  Save.decode(contents)?.restore(routes)
 }
 
 spec fn SaveFile.is_own(self, contents: List<u8>) -> Bool {

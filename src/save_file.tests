@@ -253,7 +253,7 @@ test "whatever is done to the save, the game writes over just what it last read 
         file_details.make_symlink(elsewhere, "save")
       }
       :link_to(contents) => {
-        if contents is some(held) { io.save(elsewhere, held.bytes(first, last)) }
+        if contents is some(target) { io.save(elsewhere, target.bytes(first, last)) }
         io.remove("save")
         file_details.make_symlink(elsewhere, "save")
       }
