@@ -1,7 +1,9 @@
-// What the screen shows, and what each key does.
+// Lays out the pages. What each key does is in view_keys.stet.
+part view_keys
+
 import cores
 import extra/term_ui as ui
-import extra/tui { Run, Style }
+import extra/tui { Frame, Run, Style }
 import ./app { App }
 import ./game { Game, Notice }
 import ./moods { Mood }
@@ -14,9 +16,6 @@ const screen_rows = 24
 
 // Any taller, and the prompt would be a long way below the bus.
 const max_rows = 36
-
-// Long enough to read one step's reason.
-const step_time = 1400ms
 
 const not_saved = "Not saved"
 
@@ -44,24 +43,29 @@ pub fn show(edit app: App) {
     }
   })
 
-  if ui.is_pressed(:char('q')) { ui.quit() }
+  take_quit_key()
 }
 
 fn page(edit app: App) {
-  if app.shows_rules { return rules_page(edit app) }
-  match app.page {
-    :menu => menu(edit app)
-    :riding => {
-      ride_screen(edit app.games[app.selected], app.is_save_failing)
-      if app.games[app.selected].current.ride.is_won() and is_confirmed() { app.next_route() }
-      if ui.is_pressed(:char('m')) or ui.is_pressed(:escape) { app.page = :menu }
-    }
+  if app.shows_rules {
+    draw_rules()
+    take_rules_keys(edit app)
+    return
   }
 
-  if ui.is_pressed(:char('?')) { app.shows_rules = true }
+  match app.page {
+    :menu => {
+      draw_menu(edit app)
+      take_menu_keys(edit app)
+    }
+    :riding => {
+      draw_ride(app.games[app.selected], app.is_save_failing)
+      take_ride_keys(edit app)
+    }
+  }
 }
 
-fn menu(edit app: App) {
+fn draw_menu(edit app: App) {
   ui.column(gap: 1, padding: (0, 1), () => {
     ui.label("M O O D S   O N   T H E   B U S", style: strong, align: :center)
     faces = Mood.all.map(mood => Run {
@@ -76,6 +80,7 @@ fn menu(edit app: App) {
     )
   })
 
+  // The list takes its own keys, such as ↑, ↓, Home and End.
   ui.column(height: :fill, padding: (9, 0), () => {
     app.selected = ui.list("routes", app.games.size, app.selected, index => {
       ui.label(route_entry(index, app.games[index]))
@@ -91,8 +96,7 @@ fn menu(edit app: App) {
     ui.label("Routes won: {won} of {app.games.size}", align: :center)
   }
 
-  key_bar("↑↓:choose  Enter:ride  ?:rules  q:quit")
-  if is_confirmed() { app.page = :riding }
+  draw_key_bar(menu_labels)
 }
 
 fn route_entry(index: Size, game: Game) -> Text {
@@ -117,44 +121,39 @@ const rules = [
   "In each window, → is the mood on the ticket. It's bright if their stop is next.",
 ]
 
-fn rules_page(edit app: App) {
+fn draw_rules() {
   ui.column(height: :fill, gap: 1, padding: (1, 0), () => {
     ui.label("How to play", style: strong)
     for paragraph in rules { ui.text(paragraph) }
   })
 
   ui.canvas(height: :fixed(scene.table_rows), (edit frame) => scene.draw_table(edit frame, none))
-  key_bar("Enter:back  q:quit")
-  if is_confirmed() or ui.is_pressed(:escape) or ui.is_pressed(:char('?')) {
-    app.shows_rules = false
-  }
+  draw_key_bar(rules_labels)
 }
 
-fn ride_screen(edit game: Game, is_save_failing: Bool) {
+fn draw_ride(game: Game, is_save_failing: Bool) {
+  ride = game.current.ride
   ui.column(() => {
     ui.styled_text(
       [
-        Run { text: " {game.current.ride.route.title}  ", style: strong },
-        Run { text: game.current.ride.route.tip, style: muted },
+        Run { text: " {ride.route.title}  ", style: strong },
+        Run { text: ride.route.tip, style: muted },
       ],
       wraps: false,
     )
-    ui.styled_text(scene.stop_runs(game.current.ride), wraps: false)
+    ui.styled_text(scene.stop_runs(ride), wraps: false)
   })
 
   ui.canvas(
     height: :fixed(scene.bus_rows),
-    (edit frame) => scene.draw_bus(edit frame, game.current.ride, game.current.cursor),
+    (edit frame) => scene.draw_bus(edit frame, ride, game.current.cursor),
   )
-  ui.canvas(
-    height: :fixed(scene.ticket_rows),
-    (edit frame) => scene.draw_tickets(edit frame, game.current.ride),
-  )
+  ui.canvas(height: :fixed(scene.ticket_rows), (edit frame) => scene.draw_tickets(edit frame, ride))
   ui.canvas(
     height: :fixed(scene.table_rows),
-    (edit frame) => scene.draw_table(edit frame, game.current.ride.bus.steps.last()),
+    (edit frame) => scene.draw_table(edit frame, ride.bus.steps.last()),
   )
-  stop_log(game.current.ride, is_save_failing)
+  draw_log(ride, (edit heading) => if is_save_failing { draw_not_saved(edit heading) })
   ui.column(() => {
     if game.notice is some(notice) {
       ui.label(" {notice_in_words(notice)}", style: strong)
@@ -162,11 +161,17 @@ fn ride_screen(edit game: Game, is_save_failing: Bool) {
       ui.styled_text(prompt(game), wraps: false)
     }
 
-    ride_keys(edit game)
+    draw_key_bar(ride_labels(game))
   })
 }
 
-fn stop_log(ride: Ride, is_save_failing: Bool) {
+// A small window has no row to spare for this, but the end of the log's heading is always free.
+fn draw_not_saved(edit heading: Frame) {
+  heading.put(heading.columns - not_saved.size - 2, 0, " {not_saved} ", bad)
+}
+
+// Lists what has happened at this stop. The list takes its own keys for scrolling.
+fn draw_log(ride: Ride, add_to_heading: fn(edit Frame)) {
   lines = story.lines(ride)
   ui.with_size((_, rows) => ui.column(height: :fill, () => {
     var title = "At {ride.route.stops[ride.stop]}"
@@ -177,11 +182,7 @@ fn stop_log(ride: Ride, is_save_failing: Bool) {
 
     ui.canvas(height: :fixed(1), (edit frame) => {
       scene.draw_heading(edit frame, title)
-
-      // A small window has no row to spare, but the end of this one is always free.
-      if is_save_failing {
-        frame.put(frame.columns - not_saved.size - 2, 0, " {not_saved} ", bad)
-      }
+      add_to_heading(edit frame)
     })
 
     // A new line or a new height makes this a new list, which starts at its end.
@@ -190,7 +191,8 @@ fn stop_log(ride: Ride, is_save_failing: Bool) {
       ui.styled_text(scene.line_runs(lines[index]), wraps: false)
     })
 
-    // The "stays put" lines arrive with the last step, and mustn't push its reason out of sight.
+    // The "stays put" lines arrive with the last step, and mustn't push its reason out of sight. A
+    // timer of 0s fires just once for each new list, so after that the player can scroll freely.
     if story.latest_step_index(ride) is some(index) and ui.after(name, 0s) {
       ui.scroll_to(name, index)
     }
@@ -241,81 +243,10 @@ fn prompt(game: Game) -> List<Run> {
   }
 }
 
-fn is_confirmed() -> Bool { ui.is_pressed(:enter) or ui.is_pressed(:char(' ')) }
-
-// Some terminals send Backspace as Ctrl-H.
-fn is_backspace() -> Bool {
-  ui.is_pressed(:backspace) or ui.is_pressed(:char('h'), mods: :ctrl)
-}
-
-fn ride_keys(edit game: Game) {
-  undo_keys = if game.can_undo_restart() { "u:undo restart" } else { "u:undo  r:restart" }
-  key_bar("{phase_keys(game)}  {undo_keys}  m:menu  ?:rules  q:quit")
-  match game.current.ride.phase() {
-    :seating(_) => seating_keys(edit game)
-    :reshuffling => {
-      if ui.is_pressed(:enter) { game.skip_reshuffle() }
-      if ui.is_pressed(:char(' ')) { game.pause_or_play() }
-      if ui.is_pressed(:left) { game.step_back() }
-      if ui.is_pressed(:right) { game.step_and_pause() }
-      if not game.is_paused and ui.after("step {game.current.ride.bus.steps.size}", step_time) {
-        game.step()
-      }
-    }
-    :settled => {
-      // Space doesn't drive on, since it may be a pause that came too late.
-      if ui.is_pressed(:enter) { game.drive_on() }
-      if ui.is_pressed(:left) { game.step_back() }
-    }
-    // Enter doesn't restart a lost ride, so that one too many can't wipe out the result.
-    :finished => {}
-  }
-
-  if ui.is_pressed(:char('u')) or is_backspace() { game.undo() }
-  if ui.is_pressed(:char('r')) { game.restart() }
-}
-
-fn seating_keys(edit game: Game) {
-  if ui.is_pressed(:left) { game.move_cursor(-1) }
-  if ui.is_pressed(:right) { game.move_cursor(1) }
-  if is_confirmed() { game.choose_seat(game.current.cursor) }
-  if ui.is_pressed(:char('h')) { show_hint(edit game) }
-  for seat, digit in "123456789".char_list() {
-    if ui.is_pressed(:char(digit)) { game.choose_seat(seat) }
-  }
-}
-
-// The search runs on another thread, since on this one it would hold up saving. It's dropped if the
-// program is asked to stop.
-fn show_hint(edit game: Game) {
-  hinted = cores.compute(() => {
-    var searching = copy game
-    searching.hint()
-    searching
-  })
-
-  game = hinted else return
-}
-
-fn phase_keys(game: Game) -> Text {
-  ride = game.current.ride
-  match ride.phase() {
-    :seating(_) => "1-{ride.bus.seats.size} or ←→ Enter:seat  h:hint"
-    :reshuffling if game.is_paused => "←→:step  Space:play  Enter:skip"
-    :reshuffling => "←→:step  Space:pause  Enter:skip"
-    :settled if ride.bus.steps.is_empty() => "Enter:drive on"
-    :settled => "Enter:drive on  ←:step back"
-    :finished if ride.is_won() => "Enter:go on"
-    :finished => "↑↓:scroll"
-  }
-}
-
-// Shows entries such as "u:undo", which have two spaces between them.
-fn key_bar(entries: Str) {
+fn draw_key_bar(labels: [KeyLabel]) {
   var runs = List<Run>()
-  for entry in entries.split_text("  ") {
-    (key, some(action)) = entry.cut(':') else panic("each entry has a colon")
-    runs.push(Run { text: " {key} ", style: Style { color: :cyan } })
+  for (keys, action) in labels {
+    runs.push(Run { text: " {keys} ", style: Style { color: :cyan } })
     runs.push(Run { text: "{action} ", style: muted })
   }
 
