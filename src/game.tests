@@ -1,3 +1,4 @@
+import ./helpers { last_bus_win_seats }
 import ./routes { routes }
 
 type Input = seat(SeatKey) | cursor(Bool) | step | back | skip | pause | undo | restart
@@ -96,7 +97,7 @@ test "the longest ride comes back from every moment, and from a restart there" {
   var game = Game.new(routes[9])
   while not game.was_won {
     match game.current.ride.phase() {
-      :seating(rider) => game.choose_seat([4, 5, 2, 6, 4, 0, 2, 2][rider.passenger])
+      :seating(rider) => game.choose_seat(last_bus_win_seats()[rider.passenger])
       :reshuffling => game.step()
       :settled => game.drive_on()
       :finished => panic("those seats win")

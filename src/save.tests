@@ -1,25 +1,14 @@
 import codec
+import ./helpers { last_bus_win_seats, play }
 import ./routes { routes }
-
-// Takes these seats, counted from 1, and goes on until someone else is waiting or the ride ends.
-fn play(edit game: Game, seats: [Size]) {
-  for seat in seats {
-    game.choose_seat(seat - 1)
-    game.skip_reshuffle()
-    while game.current.ride.phase() is :settled {
-      game.drive_on()
-      game.skip_reshuffle()
-    }
-  }
-}
 
 // Sunny Side and Musical Chairs are won, and the second is chosen. Last Bus Home was restarted,
 // after its last seat had been undone.
 fn played_app() -> App {
   var app = App { ..App.new(), selected: 2 }
-  play(edit app.games[0], [1, 2, 3])
-  play(edit app.games[2], [1, 2, 3])
-  play(edit app.games[9], [5, 6, 3, 7])
+  play(edit app.games[0], [0, 1, 2])
+  play(edit app.games[2], [0, 1, 2])
+  play(edit app.games[9], last_bus_win_seats()[..4])
   app.games[9].undo()
   app.games[9].restart()
   app
@@ -90,7 +79,7 @@ test "the chosen route stays chosen when it starts afresh" {
 }
 
 // The version before seats were remembered wrote this, for two routes. Sunny Side was restarted
-// after seats 3, 1 and 4, and Musical Chairs is at Bandstand after seats 4 and 3.
+// after the keys 3, 1 and 4, and Musical Chairs is at Bandstand after the keys 4 and 3.
 const older_save = [
   "c5ffa54e828c152c4ba2024e9555b183e119ce7c92ce8239d15cf10365c1380c02c1380c00c1380c03c04bdd",
   "c0d9f98239d15cf1006000846d0f43226c2d71d1a304d8133021e44e7cb4c03f210100c0b914c03f210100c0",
@@ -103,11 +92,11 @@ test "a save from before seats were remembered opens, and remembers those of its
   contents = codec.from_hex(older_save.join("")) else panic("it's hex")
   app = Save.decode(contents)?.restore(routes) else panic("it didn't open")
   var chairs = Game.new(routes[2])
-  play(edit chairs, [4, 3])
+  play(edit chairs, [3, 2])
   expect app.games[2] == chairs
 
   var sunny_side = Game.new(routes[0]), opened = copy app.games[0]
-  play(edit sunny_side, [3, 1, 4])
+  play(edit sunny_side, [2, 0, 3])
   expect opened.current.ride.boarded == 0 and opened.current.cursor == 0
   opened.undo()
   expect opened == sunny_side

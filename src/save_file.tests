@@ -1,5 +1,5 @@
 import system { FakeDisk }
-import ./game { SavedRide }
+import ./helpers { one_seat_for_two }
 
 with Fs, Disk, FileInfo, FileControl = FakeDisk.new()
 
@@ -25,12 +25,10 @@ test "a missing or empty file is a new game, and what's written comes back" {
 
 test "a damaged file is refused, and left as it was" {
   good = Save.of(seated([0])).encode()
-  var one_seat_for_two = Save.of(App.new())
-  one_seat_for_two.routes[0].game.ride = SavedRide { events: [:seat(0), :seat(0)], cursor: 1 }
   contents = each(
     copy "hello".bytes,
     copy good[..good.size / 2],
-    one_seat_for_two.encode(),
+    one_seat_for_two(),
     List.filled(good.size, u8(0)),
     good + List.filled(max_bytes, u8(0)),
   )

@@ -1,5 +1,5 @@
 import extra/term_ui as ui
-import ./route { Route, Ticket }
+import ./helpers { ride_with }
 import ./routes { routes }
 
 fn drawn(columns: Int, rows: Int, draw: fn(edit Frame)) -> List<Text> {
@@ -37,9 +37,7 @@ test "whoever is next in line is shown at the cursor, and someone uncomfortable 
 
 // Seats passengers in these moods on a bus of four seats, and takes the first step.
 fn after_first_step(riders: [(Mood, Size)]) -> Ride {
-  tickets = riders.map(((mood, _)) => Ticket { on: 0, starts: mood, off: 1, ends: mood })
-  var ride = Ride.new(Route { title: "", tip: "", seat_count: 4, stops: ["One", "Two"], tickets })
-  for (_, seat) in riders { expect ride.seat_next(seat) }
+  var ride = ride_with(4, riders)
   ride.advance()
   ride
 }
@@ -123,15 +121,7 @@ test "the longest reasons fit in 80 columns, beside a scrollbar" {
   outer = each(Mood.all)
   middle = each(Mood.all)
   seat_count = each(5, 8)
-  tickets = [outer, :gloom, :gloom, outer, middle].map(starts => Ticket {
-    on: 0,
-    starts,
-    off: 1,
-    ends: :cheer,
-  })
-
-  var ride = Ride.new(Route { title: "", tip: "", seat_count, stops: ["One", "Two"], tickets })
-  for seat in [0, 3, 4, 2, 1] { expect ride.seat_next(seat) }
+  var ride = ride_with(seat_count, [(outer, 0), (:gloom, 3), (:gloom, 4), (outer, 2), (middle, 1)])
   ride.settle()
   for line in story.lines(ride) {
     expect (line.reason, tui.row_width(line_runs(line)) <= 78) == (line.reason, true)

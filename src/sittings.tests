@@ -11,20 +11,20 @@ import server/scenarios {
   wait, write_file,
 }
 import ./app { App }
-import ./game { SavedRide }
+import ./helpers { one_seat_for_two, windows }
 import ./main
 import ./save { Save }
 import ./view
+import /test/keys { ctrl_c, ctrl_z, down, last_bus_win, left, right, to_route }
 
 with scenarios
 
-const left = "\x1b[D"
-const right = "\x1b[C"
-const down = "\x1b[B"
-const ctrl_c = "\x03"
-const ctrl_z = "\x1a"
 const leave_screen = "\x1b[?1049l"
 const home_save = "/home/pat/.moods-on-the-bus"
+
+// Last Bus Home's win in two halves, with Eve waiting at the second stop in between.
+const up_to_eve = last_bus_win[..6]
+const from_eve_on = last_bus_win[6..]
 
 fn at_home(scene: fn()) {
   scenarios.run(
@@ -63,23 +63,16 @@ fn Sitting.leave_by(self, keys: Str) -> Int? {
   @process.wait_for_exit(10s)
 }
 
-// The keys that go from the first route in the menu to riding this one.
-fn to_route(number: Size) -> Text { down.repeat(number - 1) + "\r" }
-
 // Who is in each seat, such as "Ada Gloom". Whoever is waiting is drawn at the cursor, as "Cy ▲".
 fn seats(screen: Str) -> List<Text> {
-  rows = screen.lines().map(line => line.char_list())
-  top = rows.find_where(row => row.has('╭') and row.has('┬')) else panic("no bus in {screen}")
-  first = (rows[top].find('┬') else panic("no cab")) + 1
-  List.filled_by(rows[top].count(cell => cell == '┬'), seat => {
-    window = [0, 2, 5].map(row => {
-      text = rows[top + row][first + 8 * seat..][..7].map(cell => "{cell}").join("")
-      "{text.replace("─", "").trim()}"
-    })
+  (moods, road) = (windows(screen, :moods), windows(screen, :road))
+  var found = List<Text>()
+  for seat, name in windows(screen, :names) {
+    is_cursor = screen.contains("Which seat?") and road[seat].contains("▲")
+    found.push("{name} {if is_cursor { "▲" } else { moods[seat] }}".trim())
+  }
 
-    is_cursor = screen.contains("Which seat?") and window[2].contains("▲")
-    "{"{window[0]} {if is_cursor { "▲" } else { window[1] }}".trim()}"
-  })
+  found
 }
 
 fn menu_line(screen: Str, title: Str) -> Text {
@@ -215,11 +208,9 @@ test "an earlier build's save opens, with the seats that it remembers" {
 
 test "a damaged save stops the game from starting, and isn't changed" {
   at_home(() => {
-    expect sit_down().leave_by("{to_route(10)}563\r\r7q") == 0
+    expect sit_down().leave_by("{to_route(10)}{up_to_eve}q") == 0
     good = read_file_bytes(home_save) else panic("it wasn't saved")
-    var one_seat_for_two = Save.of(App.new())
-    one_seat_for_two.routes[0].game.ride = SavedRide { events: [:seat(0), :seat(0)], cursor: 1 }
-    for contents in [copy "hello".bytes, copy good[..good.size / 2], one_seat_for_two.encode()] {
+    for contents in [copy "hello".bytes, copy good[..good.size / 2], one_seat_for_two()] {
       write_file(home_save, contents)
       expect refusal().contains("{home_save}: it's damaged")
       expect read_file_bytes(home_save) == contents
@@ -267,7 +258,7 @@ test "a second copy is refused, unless it plays with no save" {
 test "a kill or a power cut a second after a change loses nothing, and the hint doesn't come back" {
   at_home(() => {
     first = sit_down()
-    expect first.press("{to_route(10)}563\r\r7h").contains("Hint")
+    expect first.press("{to_route(10)}{up_to_eve}h").contains("Hint")
     wait(1s)
     if each(true, false) { first.process.signal(:kill) } else { power_loss() }
     wait(10ms)
@@ -276,7 +267,7 @@ test "a kill or a power cut a second after a change loses nothing, and the hint 
     screen = sitting.press("\r")
     expect screen.contains("At Hospital") and screen.contains("Eve boards")
     expect seats(screen) == ["Eve ▲", "", "", "", "", "Bo Worry", "Dev Gloom", "Ada Temper"]
-    expect sitting.press("5\r\r13\r\r3\r\r").contains("Ding ding!")
+    expect sitting.press(from_eve_on).contains("Ding ding!")
   })
 }
 

@@ -1,23 +1,18 @@
+import ./game { Game }
+import ./helpers { play }
 import ./route { Route, Ticket }
 import ./routes { routes }
 
-// Makes these choices of seat, and rides on until there's another choice or the ride is over.
-fn play(route: Size, seats: [Size]) -> Ride {
-  var ride = Ride.new(routes[route])
-  for seat in seats {
-    expect ride.seat_next(seat)
-    while ride.phase() is :reshuffling | :settled {
-      if ride.phase() is :settled { ride.drive_on() } else { ride.advance() }
-    }
-  }
-
-  ride
+fn ride_after(route: Size, seats: [Size]) -> Ride {
+  var game = Game.new(routes[route])
+  play(edit game, seats)
+  game.current.ride
 }
 
 test "every route can be won" {
   route = each(0..routes.size)
   seats = winning_seats(Ride.new(routes[route])) else panic("route {route + 1} can't be won")
-  ride = play(route, seats)
+  ride = ride_after(route, seats)
   expect ride.phase() is :finished and ride.is_won()
 }
 
@@ -25,15 +20,15 @@ test "only the first route is won just by taking the first free seat" {
   route = each(1..routes.size)
   var seats = List<Size>()
   for _ in routes[route].tickets {
-    seats.push(play(route, seats).bus.seats.find(none) else panic("the bus is full"))
+    seats.push(ride_after(route, seats).bus.seats.find(none) else panic("the bus is full"))
   }
 
-  expect not play(route, seats).is_won()
+  expect not ride_after(route, seats).is_won()
 }
 
 test "the solver goes on from the choices that were made" {
-  expect winning_seats(play(1, [0, 2])) == [1]
-  expect winning_seats(play(1, [0, 1])) is none
+  expect winning_seats(ride_after(1, [0, 2])) == [1]
+  expect winning_seats(ride_after(1, [0, 1])) is none
 }
 
 test "the solver tries every seat of the largest bus" {

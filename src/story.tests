@@ -1,16 +1,7 @@
-import ./route { Route, Ticket }
-
-// Seats these passengers at the first of two stops. Each has a ticket for the mood that they start
-// in.
-fn seated(seat_count: Size, riders: [(Mood, Size)]) -> Ride {
-  tickets = riders.map(((mood, _)) => Ticket { on: 0, starts: mood, off: 1, ends: mood })
-  var ride = Ride.new(Route { title: "", tip: "", seat_count, stops: ["One", "Two"], tickets })
-  for (_, seat) in riders { expect ride.seat_next(seat) }
-  ride
-}
+import ./helpers { ride_with }
 
 fn settled(seat_count: Size, riders: [(Mood, Size)]) -> Ride {
-  var ride = seated(seat_count, riders)
+  var ride = ride_with(seat_count, riders)
   ride.settle()
   ride
 }
@@ -145,7 +136,7 @@ fn expect_onlooker_agrees(moods: [Mood?]) {
   }
 
   if riders.is_empty() { return }
-  var ride = seated(moods.size, riders), said = List<Text>(), movers = List<Passenger>()
+  var ride = ride_with(moods.size, riders), said = List<Text>(), movers = List<Passenger>()
   while ride.phase() is :reshuffling {
     expect told(ride) == said
     before = ride.bus.seats

@@ -1,15 +1,12 @@
 // A Session runs the view with no terminal.
 import random
 import tasks
+import ./helpers { last_bus_win_seats, windows }
 import ./routes { routes }
-
-const left = "\x1b[D"
-const right = "\x1b[C"
-const down = "\x1b[B"
-const up = "\x1b[A"
-const home = "\x1b[H"
-const end = "\x1b[F"
-const escape = "\x1b"
+import /test/keys {
+  backspace, ctrl_h, down, end, escape, home, last_bus_win, left, right, to_crowded_stop, to_route,
+  up,
+}
 
 type Player { app: App, session: ui.Session }
 
@@ -17,7 +14,7 @@ fn at_menu() -> Player { Player { app: App.new(), session: ui.Session.new((80, 2
 
 fn on_route(number: Size) -> Player {
   var player = at_menu()
-  _ = player.press(down.repeat(number - 1) + "\r")
+  _ = player.press(to_route(number))
   player
 }
 
@@ -145,8 +142,7 @@ fn Player.go_on(edit self, way: Way) -> Text {
   }
 }
 
-// On Last Bus Home, Dev's move is then the last step, and five "stays put" lines arrive with it.
-const to_crowded_stop = "123\r\r34\r\r14\r\r3"
+// The last step at the crowded stop.
 const devs_move = "Dev (>_<) seat 2 → 1      crowded by Hal; nearest better seat"
 
 test "the last step's reason is in sight, however many passengers stay put" {
@@ -266,14 +262,14 @@ test "undo takes back one seat at a time, even from a later stop" {
   expect player.cursor() == 0 and player.press(right) == third
   expect player.press("u") == second and player.press("u") == start
   expect player.press("u").contains("nothing to undo")
-  expect player.press("1") == second and player.press("\x7f") == start
+  expect player.press("1") == second and player.press(backspace) == start
 }
 
 test "Backspace takes back a seat or a restart, even if it comes as Ctrl-H" {
   var player = on_route(1)
   start = player.screen()
-  expect player.press("1\x08") == start and not start.contains("Hint")
-  _ = player.press("314r\x08")
+  expect player.press("1{ctrl_h}") == start and not start.contains("Hint")
+  _ = player.press("314r{ctrl_h}")
   expect player.seats() == ["Bo Gloom", "", "Ada Gloom", "Cy Cheer"]
 }
 
@@ -289,7 +285,7 @@ test "u brings back a finished ride after a restart, with its seats still to und
   restarted = player.press("r")
   expect player.ride() == Ride.new(routes[2])
   expect restarted.contains("h hint  u undo restart  m menu")
-  expect won.contains("Ding ding!") and player.press(each("u", "\x7f")) == won
+  expect won.contains("Ding ding!") and player.press(each("u", backspace)) == won
   expect player.press("u").contains("Cy boards") and player.screen().contains("At Bandstand")
   expect player.cursor() == 2 and player.seats()[3] == "Ada Worry"
 }
@@ -353,10 +349,10 @@ test "after a restart each passenger is offered their last seat, and waits for a
 }
 
 // Presses only Enter until the end of the line, and returns the seats that were offered.
-fn Player.ride_by_enter(edit self) -> List<Int> {
-  var offered = List<Int>()
+fn Player.ride_by_enter(edit self) -> List<Size> {
+  var offered = List<Size>()
   while @ride().phase() is not :finished {
-    if @ride().phase() is :seating(_) { offered.push(@cursor() + 1) }
+    if @ride().phase() is :seating(_) { offered.push(@cursor()) }
     _ = @press("\r")
   }
 
@@ -365,9 +361,9 @@ fn Player.ride_by_enter(edit self) -> List<Int> {
 
 test "after a restart, Enter alone wins the longest ride again" {
   var player = on_route(10)
-  expect player.press("563\r\r75\r\r13\r\r3\r\r").contains("Ding ding!")
+  expect player.press(last_bus_win).contains("Ding ding!")
   _ = player.press("r")
-  expect player.ride_by_enter() == [5, 6, 3, 7, 5, 1, 3, 3]
+  expect player.ride_by_enter() == last_bus_win_seats()
   expect player.screen().contains("Ding ding!")
 }
 
@@ -495,7 +491,7 @@ test "a lost ride isn't ticked in the menu, and Enter doesn't leave it" {
 
 test "winning the last route leads back to the menu" {
   var player = on_route(10)
-  expect player.press("563\r\r75\r\r13\r\r3\r\r").contains("Ding ding!")
+  expect player.press(last_bus_win).contains("Ding ding!")
   expect player.press("\r").contains("Routes won: 1 of 10")
 }
 
@@ -599,7 +595,7 @@ test "no keys crash the game or push text off the screen" (route: RouteNumber, c
 
 // Each key that terminals send in two ways.
 const spellings = [
-  ("\x7f", "\x08"),
+  (backspace, ctrl_h),
   ("\r", "\x1bOM"),
   (up, "\x1bOA"),
   (down, "\x1bOB"),
@@ -655,23 +651,15 @@ test "in a very tall window, the keys stay near the bus" {
   expect player.screen().lines().find_where(line => line.contains("q quit")) == max_rows - 1
 }
 
-// The text in each seat's window, on this row of the bus.
-fn windows(screen: Str, row: Size, seat_count: Size) -> List<Text> {
-  bus_lines = screen.lines()
-  top = bus_lines.find_where(line => line.contains("╭─────┬")) else panic("there's no bus")
-  first = (80 - 10 - 8 * seat_count) / 2 + 10
-  cells = bus_lines[top + row].char_list()
-  List.filled_by(seat_count, seat => {
-    text = cells[first + 8 * seat..][..7].map(cell => "{cell}").join("")
-    "{text.replace("─", "").trim()}"
-  })
-}
-
 fn expect_bus_is_shown(screen: Str, ride: Ride) {
   seats = ride.bus.seats
-  names = windows(screen, 0, seats.size)
-  moods = windows(screen, 2, seats.size)
-  wishes = windows(screen, 3, seats.size)
+  (names, moods, wishes) =
+    (windows(screen, :names), windows(screen, :moods), windows(screen, :wishes))
+  expect names.size == seats.size
+
+  // The bus is in the middle of the screen, with 10 columns for its cab and 8 for each seat.
+  margin = " ".repeat((80 - 10 - 8 * seats.size) / 2)
+  expect screen.contains("\n{margin}   ╭─────┬")
   for seat, occupant in seats {
     shown = "{names[seat]} {moods[seat]} {wishes[seat]}"
     if occupant is some(rider) {
