@@ -134,7 +134,7 @@ test "a ride that the rules can't produce doesn't come back, even behind a resta
   expect Game.restore(routes[0], saved) is none
 }
 
-test "nor does a win that isn't ticked, or a restart that couldn't have been kept" {
+test "a saved game is refused if its win isn't ticked, or its restart couldn't have been kept" {
   (start, started, won) = (saved_ride([]), saved_ride([:seat(0)]), saved_ride(sunny_win))
   saved = each(
     SavedGame { ride: won, before_restart: none, was_won: false },
@@ -145,7 +145,7 @@ test "nor does a win that isn't ticked, or a restart that couldn't have been kep
   expect Game.restore(routes[0], saved) is none
 }
 
-test "nor does a remembered seat that isn't there, or one for a passenger who isn't" {
+test "a saved game is refused if it remembers a seat or a passenger that isn't there" {
   (start, started) = (saved_ride([]), saved_ride([:seat(0)]))
   saved = each(
     SavedGame { ride: started, before_restart: none, was_won: false, later_seats: [3, 3] },

@@ -44,6 +44,32 @@ fn sit_down(arguments: Str = "") -> Sitting {
   Sitting { process }
 }
 
+fn with_ada_saved() -> Sitting {
+  sitting = sit_down()
+  _ = sitting.press("\r1")
+  wait(1s)
+  sitting
+}
+
+// Ada's seat is saved, and then the disk fills, so that Bo's isn't.
+fn with_full_disk() -> Sitting {
+  sitting = with_ada_saved()
+  set_disk_fault(:full)
+  expect not sitting.screen().contains("Not saved")
+  screen = sitting.press("2")
+  expect seats(screen)[1] == "Bo Gloom" and screen.contains("Not saved")
+  sitting
+}
+
+// Starts the game, which has to refuse, and returns its one line.
+fn refusal(arguments: Str = "") -> Text {
+  sitting = sit_down(arguments)
+  expect sitting.process.wait_for_exit(1s) == 1
+  [line] = sitting.process.terminal_output().lines() else panic("it isn't one line")
+  expect line.contains("--no-save plays without it")
+  copy line
+}
+
 fn Sitting.screen(self) -> Text {
   var pane = tui.Pane.new(80, 24, 0)
   _ = pane.push(@process.terminal_output().bytes)
@@ -63,6 +89,33 @@ fn Sitting.leave_by(self, keys: Str) -> Int? {
   @process.wait_for_exit(10s)
 }
 
+fn Sitting.kill(self) {
+  @process.signal(:kill)
+  wait(10ms)
+}
+
+// Types the keys and Ctrl-Z, and leaves the game suspended for five seconds. A scene's terminal
+// lets its other tasks run on, so this stops it as soon as it gives the screen back, as a real one
+// does.
+fn Sitting.suspend_after(self, keys: Str) {
+  @process.type_text("{keys}{ctrl_z}")
+  for _ in 0..5000 {
+    if @process.terminal_output().ends_with(leave_screen) { break }
+    wait(1ms)
+  }
+
+  @process.signal(:stop)
+  wait(5s)
+  expect @screen().is_blank() and @process.exit_code() is none
+}
+
+// Does what `fg` does, and returns what's then on the screen.
+fn Sitting.resume(self) -> Text {
+  @process.signal(:cont)
+  wait(1100ms)  // A scene's terminal takes up to a second.
+  @screen()
+}
+
 // Who is in each seat, such as "Ada Gloom". Whoever is waiting is drawn at the cursor, as "Cy ▲".
 fn seats(screen: Str) -> List<Text> {
   (moods, road) = (windows(screen, :moods), windows(screen, :road))
@@ -79,14 +132,7 @@ fn menu_line(screen: Str, title: Str) -> Text {
   screen.lines().first_where(line => line.contains(title)) else panic("no {title} in {screen}")
 }
 
-// Starts the game, which has to refuse, and returns its one line.
-fn refusal(arguments: Str = "") -> Text {
-  sitting = sit_down(arguments)
-  expect sitting.process.wait_for_exit(1s) == 1
-  [line] = sitting.process.terminal_output().lines() else panic("it isn't one line")
-  expect line.contains("--no-save plays without it")
-  copy line
-}
+// ---- What comes back in the next sitting ----
 
 test "a win comes back, and stays when its ride is undone" {
   at_home(() => {
@@ -100,19 +146,6 @@ test "a win comes back, and stays when its ride is undone" {
     third = sit_down()
     expect menu_line(third.screen(), "Sunny Side").contains("✓ won")
     expect seats(third.press("\r")) == ["Ada Gloom", "Bo Gloom", "Cy ▲", ""]
-  })
-}
-
-test "--no-save, or --save and a new file, is a new game that leaves the first save alone" {
-  at_home(() => {
-    expect sit_down().leave_by("\r123\r\rq") == 0
-    before = read_file_bytes(home_save)
-    arguments = each("--no-save", "--save other")
-    sitting = sit_down(arguments)
-    expect sitting.screen().contains("Routes won: 0 of 10")
-    expect sitting.leave_by("{to_route(2)}1q") == 0
-    expect before is not none and read_file_bytes(home_save) == before
-    expect sit_down(arguments).screen().contains("started") == (arguments != "--no-save")
   })
 }
 
@@ -161,32 +194,43 @@ test "each route's seats are remembered in the next sitting, unless it has no sa
   })
 }
 
-test "the game is saved when it's asked to stop, or its terminal is closed" {
+// ---- The options ----
+
+test "--no-save, or --save and a new file, is a new game that leaves the first save alone" {
   at_home(() => {
-    first = sit_down()
-    _ = first.press("\r1")
-    before = first.press("2")
-    first.process.signal(each(:term, :hup, :int))
-    expect first.process.wait_for_exit(1s) is not none
-    expect sit_down().press("\r") == before
+    expect sit_down().leave_by("\r123\r\rq") == 0
+    before = read_file_bytes(home_save)
+    arguments = each("--no-save", "--save other")
+    sitting = sit_down(arguments)
+    expect sitting.screen().contains("Routes won: 0 of 10")
+    expect sitting.leave_by("{to_route(2)}1q") == 0
+    expect before is not none and read_file_bytes(home_save) == before
+    expect sit_down(arguments).screen().contains("started") == (arguments != "--no-save")
   })
 }
 
-fn mode_of(path: Path) -> Int? { file_details.metadata(path, follow: false)?.mode }
-
-test "a new save is private, a save keeps the mode that it's given, and nothing is left beside it" {
+test "--help explains both options, and giving both is a usage error" {
   at_home(() => {
-    expect sit_down("--save /home/pat/s").leave_by("\r1q") == 0
-    expect mode_of("/home/pat/s") == 0o600
-    file_details.chmod("/home/pat/s", 0o640)
-    expect sit_down("--save /home/pat/s").leave_by("\r2q") == 0
-    expect mode_of("/home/pat/s") == 0o640 and io.list_names("/home/pat") == [".profile", "s"]
-    expect seats(sit_down("--save /home/pat/s").press("\r"))[1] == "Bo Gloom"
+    help = scenarios.run_command("--help").stdout
+    expect ["--save FILE", "--no-save", ".moods-on-the-bus"].all(words => help.contains(words))
+    expect scenarios.run_command("--save mine --no-save").exit_code == 2
+    expect read_file_bytes("mine") is none
   })
 }
+
+test "with no home folder, the game needs one of the options" {
+  scenarios.run(main.main, autostart: false, () => {
+    expect refusal().contains("no home folder")
+    expect sit_down(each("--no-save", "--save mine")).leave_by("q") == 0
+  })
+}
+
+// ---- The file's bytes and mode ----
 
 // The built game wrote this, with these ten routes, after Enter, 3, 1, 4, r, Enter, u and q.
 const golden_save: [u8] = embed "golden/remembered_seats.save"
+
+fn mode_of(path: Path) -> Int? { file_details.metadata(path, follow: false)?.mode }
 
 test "the same keys write the same bytes as in an earlier build" {
   at_home(() => {
@@ -205,6 +249,19 @@ test "an earlier build's save opens, with the seats that it remembers" {
     expect seats(sitting.press("\r")) == ["Bo Gloom", "", "Ada Gloom", "Cy ▲"]
   })
 }
+
+test "a new save is private, a save keeps the mode that it's given, and nothing is left beside it" {
+  at_home(() => {
+    expect sit_down("--save /home/pat/s").leave_by("\r1q") == 0
+    expect mode_of("/home/pat/s") == 0o600
+    file_details.chmod("/home/pat/s", 0o640)
+    expect sit_down("--save /home/pat/s").leave_by("\r2q") == 0
+    expect mode_of("/home/pat/s") == 0o640 and io.list_names("/home/pat") == [".profile", "s"]
+    expect seats(sit_down("--save /home/pat/s").press("\r"))[1] == "Bo Gloom"
+  })
+}
+
+// ---- A save that's refused at the start ----
 
 test "a damaged save stops the game from starting, and isn't changed" {
   at_home(() => {
@@ -228,22 +285,6 @@ test "a save in a folder that isn't there is refused, and no folder is made" {
   })
 }
 
-test "with no home folder, the game needs one of the options" {
-  scenarios.run(main.main, autostart: false, () => {
-    expect refusal().contains("no home folder")
-    expect sit_down(each("--no-save", "--save mine")).leave_by("q") == 0
-  })
-}
-
-test "--help explains both options, and giving both is a usage error" {
-  at_home(() => {
-    help = scenarios.run_command("--help").stdout
-    expect ["--save FILE", "--no-save", ".moods-on-the-bus"].all(words => help.contains(words))
-    expect scenarios.run_command("--save mine --no-save").exit_code == 2
-    expect read_file_bytes("mine") is none
-  })
-}
-
 test "a second copy is refused, unless it plays with no save" {
   at_home(() => {
     first = sit_down()
@@ -252,6 +293,49 @@ test "a second copy is refused, unless it plays with no save" {
     expect sit_down("--no-save").press("\r4").contains("Bo boards")
     expect first.leave_by("2q") == 0
     expect seats(sit_down().press("\r")) == ["Ada Gloom", "Bo Gloom", "Cy ▲", ""]
+  })
+}
+
+test "of copies that start together just one plays, and none gets in while it saves" {
+  set_time_limit(120s)
+  at_home(() => simulate(only: [], () => {
+    sim.set_max_delay(1ms)  // Otherwise a copy may still be starting a second later.
+    copies = tasks.map_index(3, _ => start_command("", has_terminal: true))
+    wait(1s)
+    [playing] = copies.filter(process => process.exit_code() is none) else panic("not just one")
+    playing.type_text("\r1")
+    expect refusal().contains("in use")
+    expect copies.count(process => process.terminal_output().contains("in use")) == 2
+  }))
+}
+
+// ---- Signals, kills and power cuts ----
+
+// What the save has to hold after these keys, going by the view alone.
+fn save_after(keys: [Text]) -> List<u8> {
+  var app = App.new(), session = ui.Session.new((80, 24))
+  for key in keys + [""] {
+    _ = session.render((edit provider) => with ui.View = edit provider { view.show(edit app) })
+    session.send_keys(key)
+  }
+
+  Save.of(app).encode()
+}
+
+// These are over before a reshuffle takes a step by itself.
+type Presses = List<(u8, Pause)> where it.size <= 6
+type Pause = Int where 0 <= it <= 150
+
+type Stop = quits | interrupts | suspends
+
+test "the game is saved when it's asked to stop, or its terminal is closed" {
+  at_home(() => {
+    first = sit_down()
+    _ = first.press("\r1")
+    before = first.press("2")
+    first.process.signal(each(:term, :hup, :int))
+    expect first.process.wait_for_exit(1s) is not none
+    expect sit_down().press("\r") == before
   })
 }
 
@@ -271,7 +355,7 @@ test "a kill or a power cut a second after a change loses nothing, and the hint 
   })
 }
 
-test "the steps of a reshuffle that plays by itself are saved too" {
+test "the steps of a reshuffle that plays by itself are saved" {
   at_home(() => {
     first = sit_down()
     _ = first.press("\r123")
@@ -295,32 +379,36 @@ test "a change is saved within a second, though a key is then held down" {
   })
 }
 
-// Types the keys and Ctrl-Z, and leaves the game suspended for five seconds. A scene's terminal
-// lets its other tasks run on, so this stops it as soon as it gives the screen back, as a real one
-// does.
-fn Sitting.suspend_after(self, keys: Str) {
-  @process.type_text("{keys}{ctrl_z}")
-  for _ in 0..5000 {
-    if @process.terminal_output().ends_with(leave_screen) { break }
-    wait(1ms)
-  }
+test "however the game is stopped, and however soon, every key before that is saved" (
+  presses: Presses,
+  stop: Stop,
+  is_disk_slow: Bool,
+) {
+  set_time_limit(120s)
+  choices = ["1", "2", "3", "4", "\r", "u", "r", left, right]
+  at_home(() => {
+    sitting = sit_down()
+    if is_disk_slow { set_disk_fault(:slow(40ms), optional: true) }
+    var keys: List<Text> = ["\r"]
+    sitting.process.type_text("\r")
+    for (choice, pause) in presses {
+      key = choices[choice % choices.size]
+      keys.push(key)
+      if pause > 0 { wait(Duration.from_ms(pause)) }
+      sitting.process.type_text(key)
+    }
 
-  @process.signal(:stop)
-  wait(5s)
-  expect @screen().is_blank() and @process.exit_code() is none
+    match stop {
+      :quits => expect sitting.leave_by("q") == 0
+      :interrupts => expect sitting.leave_by(ctrl_c) == 130
+      :suspends => sitting.suspend_after("")
+    }
+
+    expect read_file_bytes(home_save) == save_after(keys)
+  })
 }
 
-// Does what `fg` does, and returns what's then on the screen.
-fn Sitting.resume(self) -> Text {
-  @process.signal(:cont)
-  wait(1100ms)  // A scene's terminal takes up to a second.
-  @screen()
-}
-
-fn Sitting.kill(self) {
-  @process.signal(:kill)
-  wait(10ms)
-}
+// ---- Ctrl-Z ----
 
 test "seats that come with Ctrl-Z are saved, though the suspended game is killed" {
   at_home(() => {
@@ -332,7 +420,7 @@ test "seats that come with Ctrl-Z are saved, though the suspended game is killed
   })
 }
 
-test "so is a seat that comes between a hint and Ctrl-Z" {
+test "a seat that comes between a hint and Ctrl-Z is saved, though the game is then killed" {
   at_home(() => {
     first = sit_down()
     _ = first.press("{to_route(10)}12")
@@ -366,70 +454,28 @@ test "a signal to stop that comes while Ctrl-Z waits for the disk ends the game,
   })
 }
 
-// What the save has to hold after these keys, going by the view alone.
-fn save_after(keys: [Text]) -> List<u8> {
-  var app = App.new(), session = ui.Session.new((80, 24))
-  for key in keys + [""] {
-    _ = session.render((edit provider) => with ui.View = edit provider { view.show(edit app) })
-    session.send_keys(key)
-  }
-
-  Save.of(app).encode()
-}
-
-// These are over before a reshuffle takes a step by itself.
-type Presses = List<(u8, Pause)> where it.size <= 6
-type Pause = Int where 0 <= it <= 150
-
-type Stop = quits | interrupts | suspends
-
-test "however the game is stopped, and however soon, every key before that is saved" (
-  presses: Presses,
-  stop: Stop,
-  is_disk_slow: Bool,
-) {
-  set_time_limit(120s)
-  choices = ["1", "2", "3", "4", "\r", "u", "r", left, right]
+test "if the save at Ctrl-Z fails, the game is suspended anyway, and says so once it's resumed" {
   at_home(() => {
-    sitting = sit_down()
-    if is_disk_slow { set_disk_fault(:slow(40ms), optional: true) }
-    var keys: List<Text> = ["\r"]
-    sitting.process.type_text("\r")
-    for (choice, pause) in presses {
-      key = choices[choice % choices.size]
-      keys.push(key)
-      if pause > 0 { wait(Duration.from_ms(pause)) }
-      sitting.process.type_text(key)
-    }
-
-    match stop {
-      :quits => expect sitting.leave_by("q") == 0
-      :interrupts => expect sitting.leave_by(ctrl_c) == 130
-      :suspends => sitting.suspend_after("")
-    }
-
-    expect read_file_bytes(home_save) == save_after(keys)
+    sitting = with_ada_saved()
+    set_disk_fault(:full)
+    sitting.suspend_after("2")
+    expect sitting.resume().contains("Not saved")
   })
 }
 
-fn with_ada_saved() -> Sitting {
-  sitting = sit_down()
-  _ = sitting.press("\r1")
-  wait(1s)
-  sitting
+test "Ctrl-Z tries a failed save again, even with no new change" {
+  at_home(() => {
+    first = with_full_disk()
+    set_disk_fault(:ok)
+    first.suspend_after("")
+    first.kill()
+    expect seats(sit_down().press("\r")) == ["Ada Gloom", "Bo Gloom", "Cy ▲", ""]
+  })
 }
 
-// Ada's seat is saved, and then the disk fills, so that Bo's isn't.
-fn with_full_disk() -> Sitting {
-  sitting = with_ada_saved()
-  set_disk_fault(:full)
-  expect not sitting.screen().contains("Not saved")
-  screen = sitting.press("2")
-  expect seats(screen)[1] == "Bo Gloom" and screen.contains("Not saved")
-  sitting
-}
+// ---- A disk that fails during play ----
 
-test "if the last try fails too, it says so on the normal screen, and the last good save stays" {
+test "if the save on leaving fails, the normal screen says so, and the last good save stays" {
   at_home(() => {
     sitting = with_full_disk()
     expect sitting.press("m").contains("Not saved")
@@ -453,30 +499,11 @@ test "once the disk is freed, the next change is saved, and the warning goes" {
   })
 }
 
-test "leaving tries again, even with no new change" {
+test "leaving tries a failed save again, even with no new change" {
   at_home(() => {
     sitting = with_full_disk()
     set_disk_fault(:ok)
     expect sitting.leave_by("q") == 0
-    expect seats(sit_down().press("\r")) == ["Ada Gloom", "Bo Gloom", "Cy ▲", ""]
-  })
-}
-
-test "if the save at Ctrl-Z fails, the game is suspended anyway, and says so once it's resumed" {
-  at_home(() => {
-    sitting = with_ada_saved()
-    set_disk_fault(:full)
-    sitting.suspend_after("2")
-    expect sitting.resume().contains("Not saved")
-  })
-}
-
-test "Ctrl-Z tries again, even with no new change" {
-  at_home(() => {
-    first = with_full_disk()
-    set_disk_fault(:ok)
-    first.suspend_after("")
-    first.kill()
     expect seats(sit_down().press("\r")) == ["Ada Gloom", "Bo Gloom", "Cy ▲", ""]
   })
 }
@@ -489,6 +516,36 @@ test "a full disk doesn't matter if there's nothing new to save" {
   })
 }
 
+test "whatever fails during play, the save opens, and holds the game as it was at some moment" {
+  set_time_limit(120s)
+  at_home(() => {
+    sitting = sit_down()
+    _ = sitting.press("\r1")
+    wait(1s)
+    simulate(() => {
+      _ = sitting.press("2")
+      _ = sitting.leave_by("{right}q")
+    })
+
+    has_saved = sitting.process.exit_code() == 0
+    power_loss()
+    found = seats(sit_down().press("\r"))
+    expect found == ["Ada Gloom", "Bo Gloom", "", "Cy ▲"]
+      or (not has_saved
+        and found is ["Ada Gloom", "Bo ▲", "", ""] | ["Ada Gloom", "Bo Gloom", "Cy ▲", ""])
+  })
+}
+
+// ---- A save that's changed from outside during play ----
+
+// Makes the save `backup`, in which Sunny Side is won, and returns its bytes.
+fn make_backup() -> List<u8> {
+  expect sit_down("--save backup").leave_by("\r123\r\rq") == 0
+  read_file_bytes("backup") else panic("it wasn't saved")
+}
+
+type Harmless = copied_back | moved_back | touched | emptied | removed
+
 test "a save that's deleted during play stays deleted, if nothing changes after that" {
   at_home(() => {
     sitting = with_ada_saved()
@@ -497,10 +554,26 @@ test "a save that's deleted during play stays deleted, if nothing changes after 
   })
 }
 
-// Makes the save `backup`, in which Sunny Side is won, and returns its bytes.
-fn make_backup() -> List<u8> {
-  expect sit_down("--save backup").leave_by("\r123\r\rq") == 0
-  read_file_bytes("backup") else panic("it wasn't saved")
+test "saving goes on if the save is replaced by its own copy, touched, emptied or removed" {
+  at_home(() => {
+    sitting = with_ada_saved()
+    saved = read_file_bytes(home_save) else panic("it wasn't saved")
+    match each(Harmless.all) {
+      :copied_back => write_file(home_save, saved)
+      :moved_back => io.save(home_save, saved)
+      :touched => {
+        now = system.FileTime.of(Clock.now())
+        file_details.set_times(home_save, now, now)
+      }
+      :emptied => write_file(home_save, "")
+      :removed => remove_file(home_save)
+    }
+
+    _ = sitting.press("2")
+    expect sitting.leave_by("q") == 0
+    expect not sitting.process.terminal_output().contains("Not saved")
+    expect seats(sit_down().press("\r")) == ["Ada Gloom", "Bo Gloom", "Cy ▲", ""]
+  })
 }
 
 test "a backup that's moved or copied over the save during play is kept" {
@@ -557,30 +630,6 @@ test "saving goes on once the file that was in its way is moved aside" {
   })
 }
 
-type Harmless = copied_back | moved_back | touched | emptied | removed
-
-test "saving goes on if the save is replaced by its own copy, touched, emptied or removed" {
-  at_home(() => {
-    sitting = with_ada_saved()
-    saved = read_file_bytes(home_save) else panic("it wasn't saved")
-    match each(Harmless.all) {
-      :copied_back => write_file(home_save, saved)
-      :moved_back => io.save(home_save, saved)
-      :touched => {
-        now = system.FileTime.of(Clock.now())
-        file_details.set_times(home_save, now, now)
-      }
-      :emptied => write_file(home_save, "")
-      :removed => remove_file(home_save)
-    }
-
-    _ = sitting.press("2")
-    expect sitting.leave_by("q") == 0
-    expect not sitting.process.terminal_output().contains("Not saved")
-    expect seats(sit_down().press("\r")) == ["Ada Gloom", "Bo Gloom", "Cy ▲", ""]
-  })
-}
-
 test "a save that's moved during play is followed through the link that's left behind" {
   at_home(() => {
     sitting = sit_down("--save s")
@@ -609,37 +658,4 @@ test "a link to a backup that takes the save's place is kept, and so is the back
     expect sitting.leave_by("23\r\rq") == 1 and sitting.screen().contains("changed")
     expect file_details.link_target("s") == "backup".bytes and read_file_bytes("backup") == backup
   })
-}
-
-test "whatever fails during play, the save opens, and holds the game as it was at some moment" {
-  set_time_limit(120s)
-  at_home(() => {
-    sitting = sit_down()
-    _ = sitting.press("\r1")
-    wait(1s)
-    simulate(() => {
-      _ = sitting.press("2")
-      _ = sitting.leave_by("{right}q")
-    })
-
-    has_saved = sitting.process.exit_code() == 0
-    power_loss()
-    found = seats(sit_down().press("\r"))
-    expect found == ["Ada Gloom", "Bo Gloom", "", "Cy ▲"]
-      or (not has_saved
-        and found is ["Ada Gloom", "Bo ▲", "", ""] | ["Ada Gloom", "Bo Gloom", "Cy ▲", ""])
-  })
-}
-
-test "of copies that start together just one plays, and none gets in while it saves" {
-  set_time_limit(120s)
-  at_home(() => simulate(only: [], () => {
-    sim.set_max_delay(1ms)  // Otherwise a copy may still be starting a second later.
-    copies = tasks.map_index(3, _ => start_command("", has_terminal: true))
-    wait(1s)
-    [playing] = copies.filter(process => process.exit_code() is none) else panic("not just one")
-    playing.type_text("\r1")
-    expect refusal().contains("in use")
-    expect copies.count(process => process.terminal_output().contains("in use")) == 2
-  }))
 }
