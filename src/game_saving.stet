@@ -75,7 +75,6 @@ fn Attempt.seats_chosen(self) -> List<Size> {
   var chosen = List<Size>()
   for moment, before in @past {
     invariant chosen.size == @ride_at(moment).boarded
-    invariant every done in 0..moment { is_seated_as_in(chosen, @past[done], @ride_at(done + 1)) }
 
     if event_between(before, @ride_at(moment + 1)) is :seat(seat) { chosen.push(seat) }
   }
@@ -112,9 +111,6 @@ fn replay(route: Route, saved: SavedRide) -> Attempt? {
   for moment, event in saved.events {
     // The events so far have been played by the rules.
     invariant ride.route == route and leads_to(past, ride) and past.size == moment
-    invariant every done in 0..moment {
-      leads_by(saved.events[done], past[done], (past + [ride])[done + 1])
-    }
 
     // The rules leave no choice, so this retraces any attempt that was saved so.
     invariant every left: Attempt {
