@@ -29,6 +29,12 @@ pub type Attempt {
 // the next, so the last is `past.size`, which is now.
 fn Attempt.ride_at(self, moment: Size) -> read Ride { @past.get(moment) else @ride }
 
+// The other claims use `ride_at` too, so they couldn't catch a slip in it.
+claim every attempt: Attempt, moment: Size {
+  attempt.ride_at(moment)
+    == if moment < attempt.past.size { attempt.past[moment] } else { attempt.ride }
+}
+
 pub type Game {
   pub readonly current: Attempt,
   pub readonly notice: Notice? = none,
