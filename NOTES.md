@@ -31,7 +31,7 @@ These are the ones that neither SPEC.md nor README.md gives.
 
 ### The screen and the keys
 - Once the bus has settled, anyone who is still uncomfortable gets a line that says why they stay. If a stop's lines don't all fit, the last step's reason stays in sight, and the heading says how many more ↑ and ↓ can reach.
-- A seat that's taken or isn't there is refused. A hint or a refusal takes the place of the prompt until I press ← or → or the ride changes, and doesn't come back with a restart or a save.
+- A seat that's taken or isn't there is refused. A hint or a refusal takes the place of the prompt until I press ← or → or the ride changes, and doesn't come back when a restart is undone or a save opens.
 - A ride waits while the menu or the rules are showing, or the window is too small.
 - The key bar says whether Space will pause or play. Space takes no step itself, and the next comes after the usual wait, in full. On a settled bus it does nothing, so a pause that comes late can't drive off. A pause never carries over to another reshuffle.
 - After a win, Space goes on as Enter does, and the last route leads to the menu. After a loss, neither does anything.
@@ -41,12 +41,12 @@ These are the ones that neither SPEC.md nor README.md gives.
 - For someone who has never been seated on the route, the cursor starts on the free seat nearest the last one chosen, or on seat 1 for the first in line. Of two free seats as near, the cursor always starts on the front one.
 
 ### The save
-- It keeps the chosen route, each ride's cursor and the remembered seats. One from before seats were remembered gives the seats of each ride, or of the ride behind its restart.
+- It keeps the chosen route, each ride's cursor and the remembered seats. One from before seats were remembered gives the seats of each ride, or of the ride behind its restart, and its cursor stays where it was left.
 - A saved route is known by its title. A new or changed route starts afresh, isn't won and remembers no seats. One that's gone is dropped, and if that was the chosen route, the first is chosen.
 - A missing save is made as the game starts, with mode 600. A save keeps any mode that I give it, and nothing is left beside it.
 - A save is damaged if it isn't a save, is cut short, has had a byte changed, is over a megabyte, holds a ride that the rules can't produce, or remembers a seat or a passenger that its route doesn't have.
 - A refusal to start exits with 1, and prints one line with the file's name, what's wrong, and that `--no-save` plays without it. With no home folder and neither option, the line says that in place of a name.
-- A file that I may not write is refused. A good save on a full disk, or in a folder that takes no new files, opens, and shows "Not saved" at the first change. A pause or a change of page isn't a change.
+- A file that I may not write is refused. A good save on a full disk, or in a folder that takes no new files, opens, and shows "Not saved" at the first change. That shows on the menu and the ride. A pause or a change of page doesn't count as a change.
 - The game is saved on q, Ctrl-C, a closed terminal or a signal to stop, unless all is saved already. If that fails, it's said on standard error, and q exits with 1. Ctrl-C and signals exit as they otherwise would.
 - Ctrl-Z waits for all that was pressed before it to be saved. If that fails, the game is suspended anyway.
 - A save that's deleted during play is made again at the next change. If I quit with no further change, it stays deleted, since that's how I start over.

@@ -96,5 +96,5 @@ The proofs don't rule out a crash. As it runs, the game checks some indexes and 
 `stet test --scripts` tests the rest, and none of it is proved.
 
 - **The routes.** Each of the ten can be won, has a title of its own, and has a tip that comes true on a winning ride.
-- **All that you see and press.** That covers the picture, the wording of reasons and hints, the keys, the timer, the options, the messages and the exit codes.
+- **All that you see and press.** That covers the picture, the wording of reasons and hints, the keys (even held down), the timer, the options, the messages and the exit codes.
 - **The save on the disk.** Quitting or a signal saves the game, a kill loses at most the last second, and a simulated power cut leaves a whole save. A damaged file is refused, an older version's save opens, links are followed, and just one copy has a save at a time. It's also only tested that the file which the game checks is the one that it then replaces.
